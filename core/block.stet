@@ -1,0 +1,81 @@
+// A block is 32 elements under one shared power of two. Packed, it takes 17, 25 or 33 bytes:
+//
+//   1 byte    the scale, which is the shared exponent plus 127
+//   16 bytes  the heads, which are the top four bits of each code. Byte i has those of elements i
+//             and i + 16, lowest first
+//   8 bytes   in fp6 and fp8, a tail, which has the next two bits of each code. Byte i has those of
+//             elements i, i + 8, i + 16 and i + 24, lowest first
+//   8 bytes   in fp8, a second tail, with the last two bits
+//
+// No field crosses a byte, so vector instructions can take a block apart with shifts and masks.
+
+import ./element { Format, unit_exponent, units }
+
+pub const block_size = 32
+pub const scale_bias = 127
+pub const heads_start = 1
+pub const heads_size = 16
+pub const tail_size = 8
+
+pub type Codes = [u8; block_size]
+pub data Block { scale: u8, codes: Codes }
+
+pub fn tail_count(format: Format) -> Size { (format.bits - 4) / 2 }
+pub fn tail_start(tail: Size) -> Size { heads_start + heads_size + tail * tail_size }
+pub fn packed_size(format: Format) -> Size { tail_start(tail_count(format)) }
+
+pub fn power_of_two(exponent: Int) -> F64 {
+  require -1022 <= exponent <= 1023
+
+  F64.from_bits(u64(exponent + 1023) << 52)
+}
+
+// What one unit of an element is worth under a scale.
+pub fn unit_value(scale: u8) -> F64 { power_of_two(Int(scale) - scale_bias + unit_exponent) }
+
+// The stored values, each of which a double holds exactly.
+pub fn Block.values(self) -> [F64; block_size] {
+  unit = unit_value(@scale)
+  var values = [0.0; block_size]
+  for i in 0..block_size { values[i] = F64(units(@codes[i])) * unit }
+  values
+}
+
+pub inline fn Block.pack(self, format: Format, edit out: [u8]) {
+  require out.size == packed_size(format)
+
+  out[0] = @scale
+  for i in 0..heads_size {
+    out[heads_start + i] = (@codes[i] >> 4) | (@codes[i + 16] & 0xf0)
+  }
+
+  for tail in 0..tail_count(format) {
+    var bytes = [u8(0); tail_size]
+    for quarter in 0..4 {
+      for i in 0..tail_size {
+        bytes[i] |= ((@codes[8 * quarter + i] >> (2 - 2 * tail)) & 3) << (2 * quarter)
+      }
+    }
+
+    out[tail_start(tail)..tail_start(tail + 1)].copy_from(bytes)
+  }
+}
+
+pub inline fn Block.unpack(format: Format, bytes: [u8]) -> Block {
+  require bytes.size == packed_size(format)
+
+  // Each word has eight codes.
+  var codes = [u8(0); block_size]
+  for quarter in 0..4 {
+    heads = bytes.load_le64(heads_start + 8 * (quarter % 2)) >> (4 * (quarter / 2))
+    var word = (heads & 0x0f0f_0f0f_0f0f_0f0f) << 4
+    for tail in 0..tail_count(format) {
+      pairs = (bytes.load_le64(tail_start(tail)) >> (2 * quarter)) & 0x0303_0303_0303_0303
+      word |= pairs << (2 - 2 * tail)
+    }
+
+    codes.store_le64(8 * quarter, word)
+  }
+
+  Block { scale: bytes[0], codes }
+}
