@@ -1,0 +1,109 @@
+// Turns 32 doubles into a block, and chooses its scale.
+//
+// Two scales are tried. The coarse one is the smallest that clips nothing. The fine one is half of
+// that, so it clips the largest values and loses less of the small ones. No other scale could win.
+// A larger one can hold nothing in the coarse one's range that the coarse one can't, and a smaller
+// one clips more off the largest value than the other 31 could gain.
+
+import ./block { Block, block_size, power_of_two, scale_bias }
+import ./element { Format, sign_bit }
+
+pub type Doubles = [F64; block_size]
+
+const max_scale = 255
+const fraction_bits_of_double = 52
+
+// Returns none if a value isn't finite, or is beyond the format's limit.
+pub simd fn quantize(values: Doubles, format: Format) -> Block? {
+  coarse_scale = try unclipped_scale(values, format)
+
+  // All three are magnitudes, divided by the fine scale's power of two. That only rounds a value
+  // that's so small that both scales store it as zero.
+  var wanted = [0.0; block_size], fine = [0.0; block_size], coarse = [0.0; block_size]
+  factor = power_of_two(scale_bias + 1 - Int(coarse_scale))
+  rounder = rounder_for(3 - format.bits)
+  largest = format.largest
+  for i in 0..block_size {
+    wanted[i] = values[i].abs() * factor
+    fine[i] = nearest_element(wanted[i], rounder, largest)
+    coarse[i] = 2.0 * nearest_element(0.5 * wanted[i], rounder, largest)
+  }
+
+  // A tie has to go to the fine scale, or repacking could choose another scale for the same values.
+  is_fine = excess_error(wanted, coarse, fine) >= 0.0
+
+  var codes = [u8(0); block_size]
+  for i in 0..block_size {
+    codes[i] = code_of(if is_fine { fine[i] } else { 0.5 * coarse[i] }, values[i] < 0.0)
+  }
+
+  Block { scale: if is_fine { coarse_scale - 1 } else { coarse_scale }, codes }
+}
+
+// The largest magnitude that a format can store.
+pub fn limit(format: Format) -> F64 { format.largest * power_of_two(max_scale - scale_bias) }
+
+// The smallest scale that clips nothing. It's at least 1, so that there's a finer one to try.
+inline fn unclipped_scale(values: Doubles, format: Format) -> u8? {
+  // A magnitude's bits sort as it does, with infinity and NaN last, and doubling adds 2^52 to them.
+  var highest = 0
+  for i in 0..block_size { highest = max(highest, Int.wrap(values[i].abs().bits())) }
+  doublings = (highest - Int(format.largest.bits())).ceil_div(1 << fraction_bits_of_double)
+  u8.of(max(scale_bias + doublings, 1))
+}
+
+// A double whose last bit is worth 2^exponent, for round_by.
+inline fn rounder_for(exponent: Int) -> F64 { power_of_two(exponent + fraction_bits_of_double) }
+
+// Rounds a small magnitude to a multiple of the rounder's last bit, and a tie to the even one.
+inline fn round_by(magnitude: F64, rounder: F64) -> F64 { (magnitude + rounder) - rounder }
+
+// The rounder is for the gap between the elements below 2. That gap doubles at 2, and again at 4.
+inline fn nearest_element(magnitude: F64, rounder: F64, largest: F64) -> F64 {
+  widening = if magnitude < 2.0 { 1.0 } else if magnitude < 4.0 { 2.0 } else { 4.0 }
+  round_by(if magnitude < largest { magnitude } else { largest }, rounder * widening)
+}
+
+// The squared error of `coarse` less that of `fine`. Its sign is exact, however close they are.
+//
+// Each value adds (coarse - fine) × (coarse + fine - 2 × wanted). That's zero unless wanted is over
+// 2^-6, which makes it a multiple of 2^-58, and it's always under 16. So with wanted split at
+// 2^-28, the high parts' total fits in 46 bits and the low parts' in 43. Only the last subtraction
+// rounds.
+inline fn excess_error(wanted: Doubles, coarse: Doubles, fine: Doubles) -> F64 {
+  var high_terms = [0.0; block_size], low_terms = [0.0; block_size]
+  for i in 0..block_size {
+    high = round_by(wanted[i], rounder_for(-28))
+    gap = coarse[i] - fine[i]
+    high_terms[i] = gap * (coarse[i] + fine[i] - 2.0 * high)
+    low_terms[i] = gap * 2.0 * (wanted[i] - high)
+  }
+
+  total(high_terms) - total(low_terms)
+}
+
+// Adds in eight lanes, so that each addition needn't wait for the one before it.
+inline fn total(terms: Doubles) -> F64 {
+  var sums = [0.0; 8]
+  for i in 0..8 {
+    sums[i] = (terms[i] + terms[i + 8]) + (terms[i + 16] + terms[i + 24])
+  }
+
+  ((sums[0] + sums[1]) + (sums[2] + sums[3])) + ((sums[4] + sums[5]) + (sums[6] + sums[7]))
+}
+
+// Undoes element.units, for a magnitude that's exactly an element. Zero never gets a sign.
+inline fn code_of(magnitude: F64, is_negative: Bool) -> u8 {
+  position = if magnitude < 2.0 {
+    32.0 * magnitude
+  } else if magnitude < 4.0 {
+    16.0 * magnitude + 32.0
+  } else {
+    8.0 * magnitude + 64.0
+  }
+
+  code = if is_negative & (magnitude > 0.0) { position + F64(sign_bit) } else { position }
+
+  // This leaves the code in the low bits. AVX2 has no instruction to convert a double to an Int.
+  u8.wrap((code + rounder_for(0)).bits())
+}
