@@ -1,8 +1,82 @@
-// Four-, six- and eight-bit floats under shared exponents, with exact dot products.
+// Stores vectors as four-, six- or eight-bit floats, and scores them without expanding them.
+//
+// Each block of 32 values shares one power of two. Packing is the only step that loses anything: a
+// dot product is exact until it's rounded, once, to a double.
 
 pub module
 
+import ./core/block { Block, block_size, packed_size, scale_bias }
 import ./core/element
+import ./core/quantize { limit, quantize }
 
 // `:fp4`, `:fp6` or `:fp8`. Each can hold every value of the narrower ones.
 pub type Format = element.Format
+
+// Each case has the position of the first value that can't be stored.
+pub type BadValue = not_finite(Size) | too_large(Size)
+
+BadValue is Shown {
+  fn text(self) -> Text {
+    match self {
+      :not_finite(index) => "value {index} isn't a finite number"
+      :too_large(index) => "value {index} is too large for any shared exponent"
+    }
+  }
+}
+
+// `size` values in packed blocks. The last block is padded with zeros.
+pub type Vector { pub readonly format: Format, pub readonly size: Size, packed: List<u8> }
+  where packed.size == byte_size(size, format)
+
+pub Vector is Equal
+
+// How many bytes a vector of `size` values takes.
+pub fn byte_size(size: Size, format: Format) -> Int { block_count(size) * packed_size(format) }
+
+fn block_count(size: Size) -> Size { size.ceil_div(block_size) }
+
+// Gives each block the exponent with the least squared error, and stores each value as the nearest
+// that its block can hold. Magnitudes of up to 2e39 are accepted, so every finite F32 is.
+pub fn pack(values: [F64], format: Format) -> Vector fails BadValue {
+  var packed = List.filled(byte_size(values.size, format), u8(0))
+  for number in 0..block_count(values.size) {
+    block = quantize(padded_block(values, number), format) else fail first_bad_value(values, format)
+    block.pack(format, edit packed.chunk(number, packed_size(format)))
+  }
+
+  Vector { format, size: values.size, packed }
+}
+
+fn padded_block(values: [F64], number: Size) -> [F64; block_size] {
+  part = values.chunk_up_to(number, block_size)
+  var padded = [0.0; block_size]
+  padded[..part.size].copy_from(part)
+  padded
+}
+
+fn first_bad_value(values: [F64], format: Format) -> BadValue {
+  for index, value in values {
+    if not value.is_finite() { return :not_finite(index) }
+    if value.abs() > limit(format) { return :too_large(index) }
+  }
+
+  panic("a block is only refused for a bad value")
+}
+
+// The stored values, exactly. Packing them again in this format, or a wider one, changes none.
+pub fn Vector.decode(self) -> List<F64> {
+  var values = List<F64>()
+  values.reserve(block_count(@size) * block_size)
+  for number in 0..block_count(@size) { values.extend(@block(number).values()) }
+  values.truncate(@size)
+  values
+}
+
+// The shared exponent of each block, from -127 to 128.
+pub fn Vector.exponents(self) -> List<Int> {
+  List.filled_by(block_count(@size), number => Int(@block(number).scale) - scale_bias)
+}
+
+inline fn Vector.block(self, number: Size) -> Block {
+  Block.unpack(@format, @packed.chunk(number, packed_size(@format)))
+}

@@ -77,3 +77,16 @@ pub fn awkward_block(edit rng: Rng, exponent: Int) -> List<F64> {
   values[rng.below(32)] = if rng.chance(0.5) { peak } else { -peak }
   values.map(value => value.ldexp(exponent))
 }
+
+// Returns awkward values, in blocks whose exponents are at most `spread` apart.
+pub fn awkward_values(edit rng: Rng, size: Size, spread: u8) -> List<F64> {
+  lowest = rng.below(256 - Int(spread)) - 127
+  var values = List<F64>()
+  while values.size < size {
+    exponent = lowest + rng.below(Int(spread) + 1)
+    values.append(awkward_block(edit rng, exponent))
+  }
+
+  values.truncate(size)
+  values
+}

@@ -1,0 +1,45 @@
+import random
+import ./core/model
+
+test "a wider format keeps more of each value" {
+  values = [0.3, -1.3, 5.2]
+  expect pack(values, :fp4).decode() == [0.5, -1.5, 6.0]
+  expect pack(values, :fp6).decode() == [0.25, -1.25, 5.0]
+  expect pack(values, :fp8).decode() == [0.3125, -1.3125, 5.25]
+}
+
+test "each block has its own exponent" {
+  values = List.filled(32, 6144.0) + List.filled(32, 0.0) + [-0.375]
+  vector = pack(values, each(Format.all))
+  expect vector.exponents() == [10, -127, -4]
+  expect vector.size == 65 and vector.decode() == values
+}
+
+expect pack([], :fp6).decode() == []
+expect pack([F64(F32.max_value())], :fp4).decode() == [F64(1).ldexp(128)]
+
+test "a failure names the first value that can't be stored" {
+  good = List.filled(40, 1.0)
+  expect pack(good + [F64.nan(), 1e300], :fp8) fails :not_finite(40)
+  expect pack(good + [2.0, -3e39, F64.infinity()], :fp8) fails :too_large(41)
+}
+
+fn expect_stable(vector: Vector) {
+  values = vector.decode()
+  expect pack(values, vector.format) == vector
+  for format in Format.all {
+    if format.bits >= vector.format.bits { expect pack(values, format).decode() == values }
+  }
+}
+
+test "repacking awkward values changes nothing" (seed: u32, size: u8, spread: u8) {
+  var rng = random.new(seed)
+  values = model.awkward_values(edit rng, size, spread)
+  for format in Format.all { expect_stable(pack(values, format)) }
+}
+
+test "any doubles in range are packed, and repack unchanged" (values: List<F64>, format: Format) {
+  in_range = values.filter(value => value.abs() <= format.largest.ldexp(128))
+  expect_stable(pack(in_range, format))
+  if in_range.size < values.size { expect pack(values, format) fails _ }
+}
