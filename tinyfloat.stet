@@ -5,8 +5,10 @@
 
 pub module
 
+import ./core/accumulator { Accumulator }
 import ./core/block { Block, block_size, packed_size, scale_bias }
 import ./core/element
+import ./core/products { sum_of_products }
 import ./core/quantize { limit, quantize }
 
 // `:fp4`, `:fp6` or `:fp8`. Each can hold every value of the narrower ones.
@@ -21,6 +23,14 @@ BadValue is Shown {
       :not_finite(index) => "value {index} isn't a finite number"
       :too_large(index) => "value {index} is too large for any shared exponent"
     }
+  }
+}
+
+pub data WrongSize { expected: Size, found: Size }
+
+WrongSize is Shown {
+  fn text(self) -> Text {
+    "expected a vector of size {@expected}, but its size is {@found}"
   }
 }
 
@@ -75,6 +85,21 @@ pub fn Vector.decode(self) -> List<F64> {
 // The shared exponent of each block, from -127 to 128.
 pub fn Vector.exponents(self) -> List<Int> {
   List.filled_by(block_count(@size), number => Int(@block(number).scale) - scale_bias)
+}
+
+// The exact dot product of the stored values, rounded to the nearest double, or of two, the even
+// one. The formats may differ.
+pub simd fn Vector.dot(self, other: Vector) -> F64 fails WrongSize {
+  if other.size != @size { fail WrongSize { expected: @size, found: other.size } }
+
+  var total = Accumulator.new()
+  for number in 0..block_count(@size) {
+    left = @block(number)
+    right = other.block(number)
+    total.add(sum_of_products(left.codes, right.codes), left.scale, right.scale)
+  }
+
+  total.rounded()
 }
 
 inline fn Vector.block(self, number: Size) -> Block {

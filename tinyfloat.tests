@@ -43,3 +43,27 @@ test "any doubles in range are packed, and repack unchanged" (values: List<F64>,
   expect_stable(pack(in_range, format))
   if in_range.size < values.size { expect pack(values, format) fails _ }
 }
+
+expect pack([1.5, -2.0], :fp4).dot(pack([0.40625, 3.0], :fp8)) == -5.390625
+expect pack([], :fp4).dot(pack([], :fp4)) == 0.0
+expect pack([1.0], :fp4).dot(pack([1.0, 2.0], :fp4)) fails WrongSize { expected: 1, found: 2 }
+
+// Gives each value a block to itself.
+fn spaced_out(values: [F64]) -> Vector {
+  pack(values.flat_map(value => [value] + List.filled(31, 0.0)), :fp4)
+}
+
+// A sum of doubles would give 0 for the first, and 1 for the second.
+test "nothing is rounded before the end" {
+  ones = spaced_out([1.0, 1.0, 1.0])
+  (huge, tiny) = (F64(1).ldexp(130), F64(1).ldexp(-128))
+  expect spaced_out([huge, tiny, -huge]).dot(ones) == tiny
+  expect spaced_out([1.0, F64.epsilon() / 2.0, tiny]).dot(ones) == 1.0 + F64.epsilon()
+}
+
+test "a dot product is the model's" (seed: u32, size: u8, spread: u8, formats: (Format, Format)) {
+  var rng = random.new(seed)
+  left = pack(model.awkward_values(edit rng, size, spread), formats.0)
+  right = pack(model.awkward_values(edit rng, size, spread), formats.1)
+  expect left.dot(right) == model.dot(left.decode(), right.decode())
+}

@@ -19,9 +19,10 @@ pub const tail_size = 8
 
 pub type Codes = [u8; block_size]
 pub data Block { scale: u8, codes: Codes }
+pub type TailCount = Int where 0 <= it <= 2
 
-pub fn tail_count(format: Format) -> Size { (format.bits - 4) / 2 }
-pub fn tail_start(tail: Size) -> Size { heads_start + heads_size + tail * tail_size }
+pub fn tail_count(format: Format) -> TailCount { (format.bits - 4) / 2 }
+pub fn tail_start(tail: TailCount) -> Size { heads_start + heads_size + tail * tail_size }
 pub fn packed_size(format: Format) -> Size { tail_start(tail_count(format)) }
 
 pub fn power_of_two(exponent: Int) -> F64 {
@@ -65,17 +66,17 @@ pub inline fn Block.unpack(format: Format, bytes: [u8]) -> Block {
   require bytes.size == packed_size(format)
 
   // Each word has eight codes.
-  var codes = [u8(0); block_size]
-  for quarter in 0..4 {
-    heads = bytes.load_le64(heads_start + 8 * (quarter % 2)) >> (4 * (quarter / 2))
-    var word = (heads & 0x0f0f_0f0f_0f0f_0f0f) << 4
-    for tail in 0..tail_count(format) {
-      pairs = (bytes.load_le64(tail_start(tail)) >> (2 * quarter)) & 0x0303_0303_0303_0303
-      word |= pairs << (2 - 2 * tail)
+  (first, second) = (bytes.load_le64(heads_start), bytes.load_le64(heads_start + 8))
+  var words = [first <<% 4, second <<% 4, first, second]
+  for quarter in 0..4 { words[quarter] &= 0xf0f0_f0f0_f0f0_f0f0 }
+  for tail in 0..tail_count(format) {
+    pairs = bytes.load_le64(tail_start(tail))
+    for quarter in 0..4 {
+      words[quarter] |= ((pairs >> (2 * quarter)) & 0x0303_0303_0303_0303) << (2 - 2 * tail)
     }
-
-    codes.store_le64(8 * quarter, word)
   }
 
+  var codes = [u8(0); block_size]
+  for quarter in 0..4 { codes.store_le64(8 * quarter, words[quarter]) }
   Block { scale: bytes[0], codes }
 }
