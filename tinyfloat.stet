@@ -34,6 +34,18 @@ WrongSize is Shown {
   }
 }
 
+// `wrong_length` has the number of bytes that were expected.
+pub type BadBytes = wrong_length(Int) | nonzero_padding
+
+BadBytes is Shown {
+  fn text(self) -> Text {
+    match self {
+      :wrong_length(expected) => "a vector of this size and format takes {expected} bytes"
+      :nonzero_padding => "the last block has values past the end of the vector"
+    }
+  }
+}
+
 // `size` values in packed blocks. The last block is padded with zeros.
 pub type Vector { pub readonly format: Format, pub readonly size: Size, packed: List<u8> }
   where packed.size == byte_size(size, format)
@@ -90,6 +102,8 @@ pub fn Vector.exponents(self) -> List<Int> {
 // The exact dot product of the stored values, rounded to the nearest double, or of two, the even
 // one. The formats may differ.
 pub simd fn Vector.dot(self, other: Vector) -> F64 fails WrongSize {
+  claim fails == (other.size != @size)
+
   if other.size != @size { fail WrongSize { expected: @size, found: other.size } }
 
   var total = Accumulator.new()
@@ -100,6 +114,28 @@ pub simd fn Vector.dot(self, other: Vector) -> F64 fails WrongSize {
   }
 
   total.rounded()
+}
+
+// The packed blocks, which core/block.stet describes. They don't include the size or the format.
+pub fn Vector.bytes(self) -> [u8] { @packed }
+
+// Reads what `bytes` returned. There's no checksum, so a flipped bit usually gives other values.
+pub fn Vector.from_bytes(bytes: [u8], size: Size, format: Format) -> Vector fails BadBytes {
+  claim if bytes.size != byte_size(size, format) { fails }
+  claim if succeeds {
+    result.bytes() == bytes and result.size == size and result.format == format
+  }
+
+  if bytes.size != byte_size(size, format) { fail :wrong_length(byte_size(size, format)) }
+  vector = Vector { format, size, packed: bytes }
+
+  // A dot product takes whole blocks, so it would count a value in the padding.
+  used = size % block_size
+  if used > 0 and vector.block(size / block_size).codes[used..].any(code => code != 0) {
+    fail :nonzero_padding
+  }
+
+  vector
 }
 
 inline fn Vector.block(self, number: Size) -> Block {

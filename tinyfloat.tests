@@ -67,3 +67,34 @@ test "a dot product is the model's" (seed: u32, size: u8, spread: u8, formats: (
   right = pack(model.awkward_values(edit rng, size, spread), formats.1)
   expect left.dot(right) == model.dot(left.decode(), right.decode())
 }
+
+test "the bytes of a vector, worked by hand" {
+  // -6.75 is 1 11 10110, and 0.03125 is 0 00 00001.
+  var expected = List.filled(33, u8(0))
+  (expected[0], expected[1], expected[17]) = (127, 0b1111, 0b01)
+  (expected[25], expected[26]) = (0b10, 0b01)
+  expect pack([-6.75, 0.03125], :fp8).bytes() == expected
+  expect Vector.from_bytes(expected, 2, :fp8).decode() == [-6.75, 0.03125]
+}
+
+test "a vector is read back from its bytes" (seed: u32, size: u8, spread: u8, format: Format) {
+  var rng = random.new(seed)
+  vector = pack(model.awkward_values(edit rng, size, spread), format)
+  expect Vector.from_bytes(vector.bytes(), size, format) == vector
+}
+
+test "bytes that don't fit the size and format are refused" {
+  vector = pack(List.filled(40, 1.0), :fp6)
+  expect Vector.from_bytes(vector.bytes()[..49], 40, :fp6) fails :wrong_length(50)
+  expect Vector.from_bytes(vector.bytes(), 40, :fp4) fails :wrong_length(34)
+  expect Vector.from_bytes(vector.bytes(), 1 << 55, :fp6) fails :wrong_length(_)
+  expect Vector.from_bytes(vector.bytes(), 39, :fp6) fails :nonzero_padding
+}
+
+// These include blocks that `pack` never writes, such as those with a negative zero.
+test "any bytes repack and score exactly" (bytes: [u8; 66], format: Format) {
+  vector = Vector.from_bytes(bytes[..byte_size(64, format)], 64, format)
+  values = vector.decode()
+  expect pack(values, format).decode() == values
+  expect vector.dot(vector) == model.dot(values, values)
+}
