@@ -5,9 +5,12 @@
 
 pub module
 
+part collection
+
 import ./core/accumulator { Accumulator }
 import ./core/block { Block, block_size, packed_size, scale_bias }
 import ./core/element
+import ./core/group { group_size, read_lane, write_lane }
 import ./core/products { sum_of_products }
 import ./core/quantize { limit, quantize }
 
@@ -104,8 +107,7 @@ pub fn Vector.exponents(self) -> List<Int> {
 pub simd fn Vector.dot(self, other: Vector) -> F64 fails WrongSize {
   claim fails == (other.size != @size)
 
-  if other.size != @size { fail WrongSize { expected: @size, found: other.size } }
-
+  other.check_size(@size)
   var total = Accumulator.new()
   for number in 0..block_count(@size) {
     left = @block(number)
@@ -136,6 +138,10 @@ pub fn Vector.from_bytes(bytes: [u8], size: Size, format: Format) -> Vector fail
   }
 
   vector
+}
+
+fn Vector.check_size(self, expected: Size) fails WrongSize {
+  if @size != expected { fail WrongSize { expected, found: @size } }
 }
 
 inline fn Vector.block(self, number: Size) -> Block {
