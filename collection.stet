@@ -2,6 +2,9 @@
 
 part of tinyfloat
 
+// How many vectors a core scores at a time.
+const batch_size = 128 * group_size
+
 // `size` vectors of one format, each of which has `dimensions` values.
 pub type Collection {
   pub readonly format: Format,
@@ -44,6 +47,29 @@ pub fn Collection.get(self, index: Int) -> Vector? {
   if not (0 <= index < @size) { return none }
   packed = read_lane(@group(index / group_size), index % group_size)
   Vector { format: @format, size: @dimensions, packed }
+}
+
+// What `query.dot` gives for each vector, in order. The query can be in any format, and an fp8 one
+// takes no longer than an fp4 one. A large collection is scored on every core.
+pub fn Collection.scores(self, query: Vector) -> List<F64> fails WrongSize {
+  claim fails == (query.size != @dimensions)
+
+  query.check_size(@dimensions)
+  blocks = query.blocks()
+  var scores = List.filled(@size, 0.0)
+  scores.parallel_chunks(batch_size, (start, edit batch) => @score_batch(blocks, start, edit batch))
+  scores
+}
+
+// Scores the vectors from index `start` on, until `scores` is full.
+fn Collection.score_batch(self, query: [Block], start: Size, edit scores: [F64]) {
+  require start % group_size == 0
+
+  for at in 0..scores.size by group_size {
+    lanes = score_group(query, @group((start + at) / group_size), @format)
+    used = min(group_size, scores.size - at)
+    scores[at..at + used].copy_from(lanes[..used])
+  }
 }
 
 fn Collection.group(self, number: Size) -> [u8] { @groups.chunk(number, @bytes_per_group()) }

@@ -28,3 +28,37 @@ test "a vector of another size or format isn't added" {
   expect collection.push(pack([1.0, 2.0], :fp8)) fails WrongFormat { expected: :fp4, found: :fp8 }
   expect collection.size == 0
 }
+
+type Count = Int where 0 <= it <= 40
+type Dimensions = Int where 0 <= it <= 130
+
+test "each score is the exact dot product" (
+  seed: u32,
+  count: Count,
+  dimensions: Dimensions,
+  spread: u8,
+  formats: (Format, Format),
+) {
+  var rng = random.new(seed)
+  query = awkward_vector(edit rng, dimensions, spread, formats.0)
+  vectors = List.filled_by(count, _ => awkward_vector(edit rng, dimensions, spread, formats.1))
+  scores = collection_of(vectors, dimensions, formats.1).scores(query)
+  expect scores.map(score => score.bits()) == vectors.map(vector => query.dot(vector).bits())
+  expect scores == vectors.map(vector => model.dot(query.decode(), vector.decode()))
+}
+
+// Vector i is [i % 61 - 30], which fp8 holds exactly.
+fn several_batches() -> Collection {
+  cycle = List.filled_by(61, i => pack([F64(i - 30)], :fp8))
+  var collection = Collection.new(1, :fp8)
+  for i in 0..2 * batch_size + 5 { collection.push(cycle[i % 61]) }
+  collection
+}
+
+test "scores stay in order across batches" {
+  collection = several_batches()
+  expected = List.filled_by(collection.size, i => F64(3 * (i % 61 - 30)))
+  expect collection.scores(pack([3.0], :fp4)) == expected
+}
+
+expect Collection.new(2, :fp4).scores(pack([1.0], :fp4)) fails WrongSize { expected: 2, found: 1 }

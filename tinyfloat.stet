@@ -13,6 +13,7 @@ import ./core/element
 import ./core/group { group_size, read_lane, write_lane }
 import ./core/products { sum_of_products }
 import ./core/quantize { limit, quantize }
+import ./core/scan { score_group }
 
 // `:fp4`, `:fp6` or `:fp8`. Each can hold every value of the narrower ones.
 pub type Format = element.Format
@@ -98,9 +99,7 @@ pub fn Vector.decode(self) -> List<F64> {
 }
 
 // The shared exponent of each block, from -127 to 128.
-pub fn Vector.exponents(self) -> List<Int> {
-  List.filled_by(block_count(@size), number => Int(@block(number).scale) - scale_bias)
-}
+pub fn Vector.exponents(self) -> List<Int> { @blocks().map(block => Int(block.scale) - scale_bias) }
 
 // The exact dot product of the stored values, rounded to the nearest double, or of two, the even
 // one. The formats may differ.
@@ -142,6 +141,10 @@ pub fn Vector.from_bytes(bytes: [u8], size: Size, format: Format) -> Vector fail
 
 fn Vector.check_size(self, expected: Size) fails WrongSize {
   if @size != expected { fail WrongSize { expected, found: @size } }
+}
+
+fn Vector.blocks(self) -> List<Block> {
+  List.filled_by(block_count(@size), number => @block(number))
 }
 
 inline fn Vector.block(self, number: Size) -> Block {

@@ -1,0 +1,37 @@
+import ./block { block_size }
+import ./group { write_lane }
+
+// A block whose first element is one unit, under a scale.
+fn one_unit(scale: u8, is_negative: Bool = false) -> Block {
+  var codes = [u8(0); block_size]
+  codes[0] = if is_negative { 0x81 } else { 0x01 }
+  Block { scale, codes }
+}
+
+// An fp8 group that has these blocks in one lane, and zeros in the others.
+fn group_with(blocks: [Block], lane: Int) -> List<u8> {
+  var bytes = List.filled(33 * blocks.size, u8(0))
+  for number, block in blocks { block.pack(:fp8, edit bytes.chunk(number, 33)) }
+  var group = List.filled(bytes.size * group_size, u8(0))
+  write_lane(edit group, lane, bytes)
+  group
+}
+
+// A unit is worth 1 under this scale.
+const whole: u8 = 132
+
+test "doubles are used for just as long as they're exact" {
+  query = [one_unit(whole); 3]
+  for gap in 0..100 {
+    lane = gap % group_size
+    large = whole + u8(gap)
+    group = group_with([one_unit(large), one_unit(whole), one_unit(large, true)], lane)
+    expect score_group(query, group, :fp8)[lane] == 1.0
+    expect (narrow_scores(query, group, :fp8) is none) == (gap >= 52)
+  }
+}
+
+test "a block of zeros doesn't call for the wide accumulator, though its scale is the smallest" {
+  group = group_with([Block { scale: 0, codes: [0; block_size] }, one_unit(whole)], 0)
+  expect narrow_scores([one_unit(whole); 2], group, :fp8) is some(scores) and scores[0] == 1.0
+}
