@@ -11,6 +11,10 @@ pub type Scores = [F64; group_size]
 // A double holds every whole number up to this.
 const exact_limit = F64(1 << 53)
 
+// These are in bytes. The prefetch runs on into the next group, which follows this one in memory.
+const cache_line = 64
+const prefetch_distance = 4096
+
 // The exact dot product of the query with each lane, rounded once.
 pub fn score_group(query: [Block], group: [u8], format: Format) -> Scores {
   require group.size == query.size * packed_size(format) * group_size
@@ -39,6 +43,7 @@ simd fn narrow_scores(query: [Block], group: [u8], format: Format) -> Scores? {
   var totals = [0.0; group_size], reaches = [0.0; group_size], grains = [F64.infinity(); group_size]
   for number, query_block in query {
     blocks = group.chunk(number, packed_size(format) * group_size)
+    for at in 0..blocks.size by cache_line { blocks.prefetch(at + prefetch_distance) }
     scales = blocks[..group_size]
     sums = sums_of_products(query_block.codes, blocks, format)
     query_unit = unit_value(query_block.scale)
