@@ -61,6 +61,14 @@ pub fn Collection.scores(self, query: Vector) -> List<F64> fails WrongSize {
   scores
 }
 
+// The `count` vectors that score highest, or all if there are fewer. The best comes first, and of
+// equal scores, the one that was pushed first.
+pub fn Collection.best(self, query: Vector, count: Size) -> List<Hit> fails WrongSize {
+  claim fails == (query.size != @dimensions)
+
+  ranking.highest(@scores(query), count)
+}
+
 // Scores the vectors from index `start` on, until `scores` is full.
 fn Collection.score_batch(self, query: [Block], start: Size, edit scores: [F64]) {
   require start % group_size == 0

@@ -62,3 +62,13 @@ test "scores stay in order across batches" {
 }
 
 expect Collection.new(2, :fp4).scores(pack([1.0], :fp4)) fails WrongSize { expected: 2, found: 1 }
+
+test "the best vectors are the first of those that score highest" {
+  hits = several_batches().best(pack([2.0], :fp6), 2)
+  expect hits == [Hit { index: 60, score: 60.0 }, Hit { index: 121, score: 60.0 }]
+}
+
+test "an unused lane is never a hit, though its zeros would beat a negative score" {
+  collection = collection_of([pack([-1.0], :fp4)], 1, :fp4)
+  expect collection.best(pack([1.0], :fp4), 1 << 50) == [Hit { index: 0, score: -1.0 }]
+}

@@ -13,10 +13,14 @@ import ./core/element
 import ./core/group { group_size, read_lane, write_lane }
 import ./core/products { sum_of_products }
 import ./core/quantize { limit, quantize }
+import ./core/ranking
 import ./core/scan { score_group }
 
 // `:fp4`, `:fp6` or `:fp8`. Each can hold every value of the narrower ones.
 pub type Format = element.Format
+
+// A vector's `index` in a Collection, and its `score`.
+pub type Hit = ranking.Hit
 
 // Each case has the position of the first value that can't be stored.
 pub type BadValue = not_finite(Size) | too_large(Size)
