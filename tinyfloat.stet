@@ -11,7 +11,7 @@ import ./core/accumulator { Accumulator }
 import ./core/block { Block, block_size, packed_size, scale_bias }
 import ./core/element
 import ./core/group { group_size, read_lane, write_lane }
-import ./core/products { sum_of_products }
+import ./core/products { defined_sum, sum_of_products }
 import ./core/quantize { limit, quantize }
 import ./core/ranking
 import ./core/scan { score_group }
@@ -107,18 +107,36 @@ pub fn Vector.exponents(self) -> List<Int> { @blocks().map(block => Int(block.sc
 
 // The exact dot product of the stored values, rounded to the nearest double, or of two, the even
 // one. The formats may differ.
-pub simd fn Vector.dot(self, other: Vector) -> F64 fails WrongSize {
+pub fn Vector.dot(self, other: Vector) -> F64 fails WrongSize {
   claim fails == (other.size != @size)
 
   other.check_size(@size)
+  @unrounded_dot(other).rounded()
+}
+
+simd fn Vector.unrounded_dot(self, other: Vector) -> Accumulator {
+  require other.size == @size
+
+  claim result.value() == exact_dot(self, other, block_count(@size))
+
   var total = Accumulator.new()
   for number in 0..block_count(@size) {
+    invariant total.value() == exact_dot(self, other, number)
+
     left = @block(number)
     right = other.block(number)
     total.add(sum_of_products(left.codes, right.codes), left.scale, right.scale)
   }
 
-  total.rounded()
+  total
+}
+
+// The dot product of the first `count` blocks, in integers of any size, as a multiple of 2^-264.
+spec fn exact_dot(left: Vector, right: Vector, count: Int) -> Int {
+  if left.size != right.size or not (0 < count <= block_count(left.size)) { return 0 }
+  (a, b) = (left.block(count - 1), right.block(count - 1))
+  sum = defined_sum(a.codes, b.codes, block_size)
+  exact_dot(left, right, count - 1) + sum * (1 << (a.scale + b.scale))
 }
 
 // The packed blocks, which core/block.stet describes. They don't include the size or the format.

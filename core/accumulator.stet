@@ -13,14 +13,42 @@ const limb_count = 16
 // The total's lowest bit is the product of two units under the smallest scale.
 const lowest_exponent = 2 * (unit_exponent - scale_bias)
 
-pub type Accumulator { limbs: [i128; limb_count] }
+type Limbs = [i128; limb_count]
+pub type Accumulator { limbs: Limbs }
 
-pub fn Accumulator.new() -> Accumulator { Accumulator { limbs: [0; limb_count] } }
+// The total, as a multiple of its lowest bit.
+pub spec fn Accumulator.value(self) -> Int { value_of(@limbs, limb_count) }
+
+// What the first `count` limbs are worth.
+spec fn value_of(limbs: Limbs, count: Int) -> Int {
+  if not (0 < count <= limb_count) { return 0 }
+  value_of(limbs, count - 1) + limbs[count - 1] * (1 << (limb_bits * (count - 1)))
+}
+
+proof fn one_limb_changed(before: Limbs, after: Limbs, at: Int, count: Int) {
+  require 0 <= at < limb_count, 0 <= count <= limb_count
+  require every i in 0..limb_count { i == at or after[i] == before[i] }
+
+  claim value_of(after, count) - value_of(before, count)
+    == if at < count { (after[at] - before[at]) * (1 << (limb_bits * at)) } else { 0 }
+
+  if count > 0 { one_limb_changed(before, after, at, count - 1) }
+}
+
+pub fn Accumulator.new() -> Accumulator {
+  claim result.value() == 0
+
+  Accumulator { limbs: [0; limb_count] }
+}
 
 // Adds a sum of products of units, from two blocks that have these scales.
 pub fn Accumulator.add(edit self, sum: i32, left_scale: u8, right_scale: u8) {
+  claim @value() == (old self).value() + sum * (1 << (left_scale + right_scale))
+
   shift = Int(left_scale) + Int(right_scale)
   @limbs[shift / limb_bits] += Int(sum) * (1 << (shift % limb_bits))
+  proof one_limb_changed(old @limbs, @limbs, shift / limb_bits, limb_count)
+  proof shift_of_sum(limb_bits * (shift / limb_bits), shift % limb_bits)
 }
 
 // The nearest double to the total, or of two, the even one. Every total is well inside their range.
