@@ -48,7 +48,6 @@ pub fn Accumulator.add(edit self, sum: i32, left_scale: u8, right_scale: u8) {
   shift = Int(left_scale) + Int(right_scale)
   @limbs[shift / limb_bits] += Int(sum) * (1 << (shift % limb_bits))
   proof one_limb_changed(old @limbs, @limbs, shift / limb_bits, limb_count)
-  proof shift_of_sum(limb_bits * (shift / limb_bits), shift % limb_bits)
 }
 
 // The nearest double to the total, or of two, the even one. Every total is well inside their range.

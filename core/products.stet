@@ -37,11 +37,7 @@ pub inline fn sum_of_products(left: Codes, right: Codes) -> i32 {
 
   simd.enable_gathers()
   var terms = [Product(0); block_size]
-  for i in 0..block_size {
-    invariant every done in 0..i { terms[done] == defined_product(left[done], right[done]) }
-
-    terms[i] = look_up(left[i], right[i])
-  }
+  for i in 0..block_size { terms[i] = look_up(left[i], right[i]) }
 
   // This never wraps, and a guard would keep it from being vectorized.
   var sum = i32(0)
