@@ -1,0 +1,53 @@
+// Times the package on millions of vectors, and checks each of their scores against `dot`.
+
+import random
+import tinyfloat { Collection, Format, Vector, pack }
+
+const dimensions = 768
+const vector_count = 2_000_000
+
+// The vectors repeat after this many. It's odd, so each of them comes to every lane of a group.
+const sample_count = 1001
+
+// Runs the work, and prints how long it took for each vector.
+fn timed<T: Owned, E>(label: Str, work: fn() -> T fails E) -> T fails E {
+  start = Clock.monotonic()
+  answer = work()
+  nanoseconds = (Clock.monotonic() - start).micros() * 1000 / vector_count
+  Console.print("  {label.pad_end(30)} {"{nanoseconds}".pad_start(5)} ns a vector")
+  answer
+}
+
+fn time_scores(label: Str, collection: Collection, samples: [Vector], query: Vector) {
+  scores = timed(label, () => collection.scores(query))
+  expected = samples.map(sample => query.dot(sample))
+  if scores != List.filled_by(vector_count, index => expected[index % sample_count]) {
+    panic("a collection's score differs from dot's")
+  }
+}
+
+fn main() {
+  var rng = random.new(1)
+  rows = List.filled_by(sample_count, _ => List.filled_by(dimensions, _ => rng.normal()))
+  query = pack(rows[0], :fp8)
+
+  // Its blocks' exponents are over 90 apart, so no score fits in a double until it's rounded.
+  spread_query = pack(List.filled_by(dimensions, i => rows[0][i].ldexp(i / 8)), :fp8)
+
+  for format in Format.all {
+    Console.print("{vector_count.with_commas()} vectors of {dimensions} values in {format.name}")
+    samples = rows.map(row => pack(row, format))
+    var collection = Collection.new(dimensions, format)
+    timed("pack and push", () => {
+      for index in 0..vector_count { collection.push(pack(rows[index % sample_count], format)) }
+    })
+
+    _ = timed("dot", () => List.filled_by(vector_count, i => query.dot(samples[i % sample_count])))
+    time_scores("scores", collection, samples, query)
+    time_scores("scores, exponents far apart", collection, samples, spread_query)
+    hits = timed("best 10", () => collection.best(query, 10))
+    if hits.map(hit => hit.index) != List.filled_by(10, i => i * sample_count) {
+      panic("the best vectors aren't the query's own copies")
+    }
+  }
+}

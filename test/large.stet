@@ -1,0 +1,29 @@
+// Tries the built package on a million vectors, and on a vector of ten million values.
+
+import tinyfloat { Collection, Format, Hit, pack }
+
+fn many_vectors(format: Format) {
+  hay = pack(List.filled(40, -1.0), format)
+  needle = pack(List.filled(40, 3.0), format)
+  var collection = Collection.new(40, format)
+  for _ in 0..1_000_000 { collection.push(hay) }
+  collection.push(needle)
+
+  expected = [Hit { index: 1_000_000, score: 360.0 }, Hit { index: 0, score: -120.0 }]
+  if collection.best(needle, 2) != expected { panic("wrong hits among a million vectors") }
+}
+
+fn long_vector() {
+  // The first product is 2^60. Each later block adds 32, which a double would round away.
+  var values = List.filled(32 + 10_000_000, 1.0)
+  values[..32].fill(0.0)
+  values[0] = F64(1 << 30)
+  vector = pack(values, :fp4)
+  if vector.decode() != values { panic("a long vector changed") }
+  if vector.dot(vector) != F64((1 << 60) + 10_000_000) { panic("a long dot product is wrong") }
+}
+
+fn main() {
+  for format in Format.all { many_vectors(format) }
+  long_vector()
+}
