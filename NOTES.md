@@ -4,6 +4,7 @@
 - **Which formats?** The spec only says that they're invented. All three have a sign and two exponent bits, and differ in their fraction bits. The shared exponent supplies the range, so the extra bits go to precision.
 - **How small is a block?** It has 32 values, and its exponent takes a byte.
 - **Rounded to what?** A dot product is rounded to the nearest double, and a tie to the even one.
+- **Must every score pass through the wide accumulator?** `dot` always uses it. A Collection keeps its totals in doubles when it can tell that no addition rounded, which gives the same answers about three times as fast.
 
 ## Rules that must always hold
 1. A score is the exact dot product of the stored values, rounded just once.
@@ -11,3 +12,11 @@
 3. Repacking decoded values never changes them.
 4. Each value is stored as the nearest one that its block can hold.
 5. A number that can't be stored, or a vector of the wrong size, is refused, and never scored as something else.
+
+## Other rules
+- A value halfway between two elements is stored as the one whose last bit is 0.
+- If two exponents give the same squared error, the block gets the smaller. So repacking what `pack` made gives the same bytes too.
+- Zero has no sign: -0.0 decodes as 0.0, and no score is -0.0. A block of zeros has the exponent -127.
+- Magnitudes of 2^-133 or less are stored as zero in every format, and aren't refused.
+- A vector may be empty, and then its dot product is 0.
+- Of equal scores, `best` puts the vector that was pushed first ahead.
