@@ -23,6 +23,8 @@ pub fn score_group(query: [Block], group: [u8], format: Format) -> Scores {
 }
 
 simd fn wide_scores(query: [Block], group: [u8], format: Format) -> Scores {
+  require group.size == query.size * packed_size(format) * group_size
+
   var totals = [Accumulator.new(); group_size]
   for number, query_block in query {
     blocks = group.chunk(number, packed_size(format) * group_size)
@@ -39,6 +41,8 @@ simd fn wide_scores(query: [Block], group: [u8], format: Format) -> Scores {
 // A vector's exponents are usually so close that its total only uses a few dozen bits of the wide
 // accumulator. A double holds those exactly, and is much faster. Returns none if it might not have.
 simd fn narrow_scores(query: [Block], group: [u8], format: Format) -> Scores? {
+  require group.size == query.size * packed_size(format) * group_size
+
   // Every partial total is a multiple of its lane's grain, and no larger than its reach.
   var totals = [0.0; group_size], reaches = [0.0; group_size], grains = [F64.infinity(); group_size]
   for number, query_block in query {
