@@ -1,5 +1,3 @@
-import arrays
-
 fn packed(block: Block, format: Format) -> List<u8> {
   var bytes = List.filled(packed_size(format), u8(0))
   block.pack(format, edit bytes)
@@ -32,11 +30,8 @@ test "each bit of each code goes where the layout says" {
 
 test "unpacking undoes packing" (format: Format, scale: u8, any_codes: Codes) {
   unused_bits = 8 - format.bits
-  block = Block {
-    scale,
-    codes: arrays.map(any_codes, code => (code >> unused_bits) << unused_bits),
-  }
-
+  var block = Block { scale, codes: any_codes }
+  for edit code in block.codes { code = (code >> unused_bits) << unused_bits }
   expect Block.unpack(format, packed(block, format)) == block
 }
 
