@@ -62,7 +62,7 @@ These are nanoseconds a vector, for two million vectors of 768 values on a Xeon 
 
 ## What's proved
 - The total that `dot` rounds is the exact sum of the products of the blocks' elements, under their exponents. That covers the table of products and adding to the accumulator. Reading the elements from their bytes, and the rounding itself, are only tested.
-- `dot`, `scores` and `best` fail exactly when the sizes differ. `push` fails exactly when the size or the format does, and then changes nothing.
+- `dot`, `scores` and `best` fail exactly when the sizes differ. `push` fails exactly when the size or the format is wrong, and then changes nothing.
 - `from_bytes` refuses bytes of the wrong length, and keeps those that it accepts as they are.
 
 ## What's only tested

@@ -63,7 +63,11 @@ pub Vector is Equal
 // How many bytes a vector of `size` values takes.
 pub fn byte_size(size: Size, format: Format) -> Int { block_count(size) * packed_size(format) }
 
-fn block_count(size: Size) -> Size { size.ceil_div(block_size) }
+fn block_count(size: Size) -> Size {
+  claim size <= result * block_size < size + block_size
+
+  size.ceil_div(block_size)
+}
 
 // Gives each block the exponent with the least squared error, and stores each value as the nearest
 // that its block can hold. Magnitudes of up to 2e39 are accepted, so every finite F32 is.
@@ -109,6 +113,7 @@ pub fn Vector.exponents(self) -> List<Int> { @blocks().map(block => Int(block.sc
 // one. The formats may differ.
 pub fn Vector.dot(self, other: Vector) -> F64 fails WrongSize {
   claim fails == (other.size != @size)
+  claim if succeeds { identical(result, @unrounded_dot(other).rounded()) }
 
   other.check_size(@size)
   @unrounded_dot(other).rounded()
