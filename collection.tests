@@ -47,6 +47,61 @@ test "each score is the exact dot product" (
   expect scores == vectors.map(vector => model.dot(query.decode(), vector.decode()))
 }
 
+// One lane in doubt sends its whole group to the wide accumulator, which would hide a wrong total
+// in another lane. So the vector's only neighbors here are zeros.
+fn score_among_zeros(query: Vector, vector: Vector, index: Size) -> F64 {
+  zeros = pack(List.filled(vector.size, 0.0), vector.format)
+  vectors = List.filled(index, zeros) + [vector]
+  collection_of(vectors, vector.size, vector.format).scores(query)[index]
+}
+
+test "a small term of either sign survives between huge ones that cancel" {
+  (huge, small) = (F64(each(1, -1) << 60), each(1.0, -1.0))
+  (terms, ones) = (spaced_out([huge, small, -huge]), spaced_out([1.0, 1.0, 1.0]))
+  index = each(0, 31, 32)
+  expect score_among_zeros(ones, terms, index) == small
+  expect score_among_zeros(terms, ones, index) == small
+}
+
+// Each block has one unit of fp8, which is worth 2^exponent. `pack` would use a finer scale.
+fn single_units(blocks: [(Int, Int)]) -> Vector {
+  var bytes = List.filled(33 * blocks.size, u8(0))
+  for number, (sign, exponent) in blocks {
+    var codes = [u8(0); block_size]
+    codes[0] = if sign < 0 { 0x81 } else { 0x01 }
+    Block { scale: u8(132 + exponent), codes }.pack(:fp8, edit bytes.chunk(number, 33))
+  }
+
+  Vector.from_bytes(bytes, blocks.size * block_size, :fp8)
+}
+
+test "terms that each fit in a double, but don't together, are added exactly" {
+  doublings = each(0..=5)
+  (count, exponent) = (1 << doublings, 53 - doublings)
+  terms = List.filled(count, (1, exponent)) + [(1, 0)] + List.filled(count, (-1, exponent))
+  ones = single_units(List.filled(terms.size, (1, 0)))
+  expect score_among_zeros(ones, single_units(terms), 0) == 1.0
+}
+
+// In a total of random terms, the last rounding nearly always hides an earlier one.
+test "terms that cancel at about a double's limit leave just the small ones" (seed: u32) {
+  var rng = random.new(seed)
+  for peak in 48..=55 {
+    sign = [1, -1][rng.below(2)]
+    large = List.filled_by(rng.between(1, 8), _ => (sign, peak - rng.below(2)))
+    small = List.filled_by(rng.between(1, 3), _ => ([1, -1][rng.below(2)], rng.below(3)))
+    var terms = large + small + large.map(term => (-sign, term.1))
+    if rng.chance(0.3) { rng.shuffle(edit terms) }
+
+    // Each term's exponent is split at random between the query and the vector.
+    shares = terms.map(_ => rng.between(-60, 60))
+    query = single_units(shares.map(share => (1, share)))
+    vector = single_units(List.filled_by(terms.size, i => (terms[i].0, terms[i].1 - shares[i])))
+    expected = small.sum(term => term.0 << term.1)
+    expect score_among_zeros(query, vector, rng.below(group_size)).bits() == F64(expected).bits()
+  }
+}
+
 // Vector i is [i % 61 - 30], which fp8 holds exactly.
 fn several_batches() -> Collection {
   cycle = List.filled_by(61, i => pack([F64(i - 30)], :fp8))

@@ -24,6 +24,14 @@ test "a failure names the first value that can't be stored" {
   expect pack(good + [2.0, -3e39, F64.infinity()], :fp8) fails :too_large(41)
 }
 
+test "a value at the limit isn't blamed for a later one" {
+  format = each(Format.all)
+  edge = format.largest.ldexp(128) * each(1.0, -1.0)
+  expect pack([edge, F64.nan()], format) fails :not_finite(1)
+  expect pack([edge, edge * F64.infinity()], format) fails :not_finite(1)
+  expect pack([edge, edge.nextafter(2.0 * edge), F64.nan()], format) fails :too_large(1)
+}
+
 fn expect_stable(vector: Vector) {
   values = vector.decode()
   expect pack(values, vector.format) == vector
@@ -89,6 +97,27 @@ test "bytes that don't fit the size and format are refused" {
   expect Vector.from_bytes(vector.bytes(), 40, :fp4) fails :wrong_length(34)
   expect Vector.from_bytes(vector.bytes(), 1 << 55, :fp6) fails :wrong_length(_)
   expect Vector.from_bytes(vector.bytes(), 39, :fp6) fails :nonzero_padding
+}
+
+test "any one bit is refused in the padding, and accepted before it" {
+  format = each(Format.all)
+  full_blocks = each(0, 1)
+  var bytes = List.filled((full_blocks + 1) * packed_size(format), u8(0))
+  for place in 0..block_size {
+    for bit in 8 - format.bits..8 {
+      var codes = [u8(0); block_size]
+      codes[place] = u8(1) << bit
+      Block { scale: 127, codes }.pack(format, edit bytes.chunk(full_blocks, packed_size(format)))
+      for used in 1..=block_size {
+        size = full_blocks * block_size + used
+        if place < used {
+          expect Vector.from_bytes(bytes, size, format).bytes() == bytes
+        } else {
+          expect Vector.from_bytes(bytes, size, format) fails :nonzero_padding
+        }
+      }
+    }
+  }
 }
 
 // These include blocks that `pack` never writes, such as those with a negative zero.
