@@ -9,7 +9,7 @@
 //
 // No field crosses a byte, so vector instructions can take a block apart with shifts and masks.
 
-import ./element { Format, unit_exponent, units }
+import ./element { Format, is_in_format, unit_exponent, units }
 
 pub const block_size = 32
 pub const scale_bias = 127
@@ -23,7 +23,22 @@ pub type TailCount = Int where 0 <= it <= 2
 
 pub fn tail_count(format: Format) -> TailCount { (format.bits - 4) / 2 }
 pub fn tail_start(tail: TailCount) -> Size { heads_start + heads_size + tail * tail_size }
-pub fn packed_size(format: Format) -> Size { tail_start(tail_count(format)) }
+
+pub fn packed_size(format: Format) -> Size {
+  claim result == 1 + block_size * format.bits / 8
+
+  tail_start(tail_count(format))
+}
+
+// The layout at the top of this file. A tail that a format doesn't have counts as zeros.
+pub spec fn code_at(bytes: [u8], i: Int) -> u8 {
+  require 0 <= i < block_size
+
+  head = ((bytes.get(1 + i % 16) else 0) >> (i / 16 * 4)) & 15
+  first_tail = ((bytes.get(17 + i % 8) else 0) >> (i / 8 * 2)) & 3
+  second_tail = ((bytes.get(25 + i % 8) else 0) >> (i / 8 * 2)) & 3
+  u8(16 * head + 4 * first_tail + second_tail)
+}
 
 pub fn power_of_two(exponent: Int) -> F64 {
   require -1022 <= exponent <= 1023
@@ -45,6 +60,11 @@ pub fn Block.values(self) -> [F64; block_size] {
 pub inline fn Block.pack(self, format: Format, edit out: [u8]) {
   require out.size == packed_size(format)
 
+  claim out[0] == @scale
+  claim every i in 0..block_size {
+    if is_in_format(@codes[i], format) { code_at(out, i) == @codes[i] }
+  }
+
   out[0] = @scale
   for i in 0..heads_size {
     out[heads_start + i] = (@codes[i] >> 4) | (@codes[i + 16] & 0xf0)
@@ -64,6 +84,10 @@ pub inline fn Block.pack(self, format: Format, edit out: [u8]) {
 
 pub inline fn Block.unpack(format: Format, bytes: [u8]) -> Block {
   require bytes.size == packed_size(format)
+
+  claim never panics
+  claim result.scale == bytes[0]
+  claim every i in 0..block_size { result.codes[i] == code_at(bytes, i) }
 
   // Each word has eight codes.
   (first, second) = (bytes.load_le64(heads_start), bytes.load_le64(heads_start + 8))

@@ -25,6 +25,15 @@ pub const sign_bit: u8 = 0x80
 
 pub type Units = Int where -max_units <= it <= max_units
 
+// The code is one of the format's, so the bits that the format lacks are zero.
+pub spec fn is_in_format(code: u8, format: Format) -> Bool {
+  match format {
+    :fp4 => code % 16 == 0
+    :fp6 => code % 4 == 0
+    :fp8 => true
+  }
+}
+
 pub fn units(code: u8) -> Units {
   claim result == defined_units(code)
 
