@@ -8,7 +8,7 @@ pub module
 part collection
 
 import ./core/accumulator { Accumulator }
-import ./core/block { Block, block_size, packed_size, scale_bias }
+import ./core/block { Block, block_size, code_at, packed_size, scale_bias, value_of }
 import ./core/element
 import ./core/group { group_size, read_lane, write_lane }
 import ./core/products { defined_sum, sum_of_products }
@@ -60,6 +60,35 @@ pub type Vector { pub readonly format: Format, pub readonly size: Size, packed: 
 
 pub Vector is Equal
 
+spec fn Vector.block_bytes(self, number: Int) -> [u8] {
+  require 0 <= number < block_count(@size)
+
+  claim result.size == packed_size(@format)
+
+  @packed[number * packed_size(@format)..(number + 1) * packed_size(@format)]
+}
+
+// The size, with the padding.
+spec fn Vector.padded_size(self) -> Int { block_count(@size) * block_size }
+
+// The code that the bytes hold for the value at an index.
+spec fn Vector.code(self, index: Int) -> u8 {
+  require 0 <= index < @padded_size()
+
+  code_at(@block_bytes(index / block_size), index % block_size)
+}
+
+// The scale that the bytes hold for the value at an index.
+spec fn Vector.scale(self, index: Int) -> u8 {
+  require 0 <= index < @padded_size()
+
+  @block_bytes(index / block_size)[0]
+}
+
+spec fn Vector.has_zero_padding(self) -> Bool {
+  every index in @size..@padded_size() { @code(index) == 0 }
+}
+
 // How many bytes a vector of `size` values takes.
 pub fn byte_size(size: Size, format: Format) -> Int { block_count(size) * packed_size(format) }
 
@@ -99,6 +128,11 @@ fn first_bad_value(values: [F64], format: Format) -> BadValue {
 
 // The stored values, exactly. Packing them again in this format, or a wider one, changes none.
 pub fn Vector.decode(self) -> List<F64> {
+  claim result.size == @size
+  claim every index in 0..@size {
+    identical(result[index], value_of(@code(index), @scale(index)))
+  }
+
   var values = List<F64>()
   values.reserve(block_count(@size) * block_size)
   for number in 0..block_count(@size) { values.extend(@block(number).values()) }
@@ -107,7 +141,12 @@ pub fn Vector.decode(self) -> List<F64> {
 }
 
 // The shared exponent of each block, from -127 to 128.
-pub fn Vector.exponents(self) -> List<Int> { @blocks().map(block => Int(block.scale) - scale_bias) }
+pub fn Vector.exponents(self) -> List<Int> {
+  claim result.size == block_count(@size)
+  claim every number, exponent in result { exponent == @scale(number * block_size) - 127 }
+
+  @blocks().map(block => Int(block.scale) - scale_bias)
+}
 
 // The exact dot product of the stored values, rounded to the nearest double, or of two, the even
 // one. The formats may differ.
@@ -149,7 +188,14 @@ pub fn Vector.bytes(self) -> [u8] { @packed }
 
 // Reads what `bytes` returned. There's no checksum, so a flipped bit usually gives other values.
 pub fn Vector.from_bytes(bytes: [u8], size: Size, format: Format) -> Vector fails BadBytes {
-  claim if bytes.size != byte_size(size, format) { fails }
+  claim if bytes.size != byte_size(size, format) {
+    fails :wrong_length(byte_size(size, format))
+  } else if (Vector { format, size, packed: bytes }).has_zero_padding() {
+    succeeds
+  } else {
+    fails :nonzero_padding
+  }
+
   claim if succeeds {
     result.bytes() == bytes and result.size == size and result.format == format
   }
@@ -175,5 +221,10 @@ fn Vector.blocks(self) -> List<Block> {
 }
 
 inline fn Vector.block(self, number: Size) -> Block {
+  require number < block_count(@size)
+
+  claim result.scale == @scale(number * block_size)
+  claim every i in 0..block_size { result.codes[i] == @code(number * block_size + i) }
+
   Block.unpack(@format, @packed.chunk(number, packed_size(@format)))
 }

@@ -9,7 +9,7 @@
 //
 // No field crosses a byte, so vector instructions can take a block apart with shifts and masks.
 
-import ./element { Format, is_in_format, unit_exponent, units }
+import ./element { Format, defined_units, is_in_format, unit_exponent, units }
 
 pub const block_size = 32
 pub const scale_bias = 127
@@ -49,8 +49,14 @@ pub fn power_of_two(exponent: Int) -> F64 {
 // What one unit of an element is worth under a scale.
 pub fn unit_value(scale: u8) -> F64 { power_of_two(Int(scale) - scale_bias + unit_exponent) }
 
-// The stored values, each of which a double holds exactly.
+// What a code is worth under a scale. It has at most eight bits, so a double holds it exactly.
+pub spec fn value_of(code: u8, scale: u8) -> F64 {
+  F64(defined_units(code)) * power_of_two(scale - 132)
+}
+
 pub fn Block.values(self) -> [F64; block_size] {
+  claim every i in 0..block_size { identical(result[i], value_of(@codes[i], @scale)) }
+
   unit = unit_value(@scale)
   var values = [0.0; block_size]
   for i in 0..block_size { values[i] = F64(units(@codes[i])) * unit }
