@@ -12,7 +12,7 @@ import ./core/block { Block, block_size, code_at, packed_size, scale_bias, value
 import ./core/element
 import ./core/group { group_size, read_lane, write_lane }
 import ./core/products { defined_sum, sum_of_products }
-import ./core/quantize { limit, quantize }
+import ./core/quantize { is_storable, limit, quantize }
 import ./core/ranking
 import ./core/scan { score_group }
 
@@ -101,6 +101,10 @@ fn block_count(size: Size) -> Size {
 // Gives each block the exponent with the least squared error, and stores each value as the nearest
 // that its block can hold. Magnitudes of up to 2e39 are accepted, so every finite F32 is.
 pub fn pack(values: [F64], format: Format) -> Vector fails BadValue {
+  claim succeeds == every value in values { is_storable(value, format) }
+  claim if fails problem { is_first_bad_value(problem, values, format) }
+  claim if succeeds { result.size == values.size and result.format == format }
+
   var packed = List.filled(byte_size(values.size, format), u8(0))
   for number in 0..block_count(values.size) {
     block = quantize(padded_block(values, number), format) else fail first_bad_value(values, format)
@@ -111,13 +115,32 @@ pub fn pack(values: [F64], format: Format) -> Vector fails BadValue {
 }
 
 fn padded_block(values: [F64], number: Size) -> [F64; block_size] {
+  require number < block_count(values.size)
+
+  claim every i in 0..block_size {
+    identical(result[i], values.get(number * block_size + i) else 0.0)
+  }
+
   part = values.chunk_up_to(number, block_size)
   var padded = [0.0; block_size]
   padded[..part.size].copy_from(part)
   padded
 }
 
+spec fn is_first_bad_value(problem: BadValue, values: [F64], format: Format) -> Bool {
+  first = values.find_where(value => not is_storable(value, format)) else return false
+  match problem {
+    :not_finite(index) => index == first and not values[first].is_finite()
+    :too_large(index) => index == first and values[first].is_finite()
+  }
+}
+
 fn first_bad_value(values: [F64], format: Format) -> BadValue {
+  proved require any value in values { not is_storable(value, format) }
+
+  claim never panics
+  claim is_first_bad_value(result, values, format)
+
   for index, value in values {
     if not value.is_finite() { return :not_finite(index) }
     if value.abs() > limit(format) { return :too_large(index) }

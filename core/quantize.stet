@@ -5,6 +5,8 @@
 // A larger one can hold nothing in the coarse one's range that the coarse one can't, and a smaller
 // one clips more off the largest value than the other 31 could gain.
 
+part proofs/clipping
+
 import ./block { Block, block_size, power_of_two, scale_bias }
 import ./element { Format, sign_bit }
 
@@ -13,8 +15,15 @@ pub type Doubles = [F64; block_size]
 const max_scale = 255
 const fraction_bits_of_double = 52
 
+// This is false of NaN and the infinities.
+pub spec fn is_storable(value: F64, format: Format) -> Bool {
+  value.abs() <= format.largest * power_of_two(128)
+}
+
 // Returns none if a value isn't finite, or is beyond the format's limit.
 pub simd fn quantize(values: Doubles, format: Format) -> Block? {
+  claim (result is not none) == every value in values { is_storable(value, format) }
+
   coarse_scale = try unclipped_scale(values, format)
 
   // All three are magnitudes, divided by the fine scale's power of two. That only rounds a value
@@ -43,8 +52,27 @@ pub simd fn quantize(values: Doubles, format: Format) -> Block? {
 // The largest magnitude that a format can store.
 pub fn limit(format: Format) -> F64 { format.largest * power_of_two(max_scale - scale_bias) }
 
+spec fn largest_under(scale: Int, format: Format) -> F64 {
+  require 0 <= scale <= 255
+
+  format.largest * power_of_two(scale - 127)
+}
+
+spec fn clips_nothing(scale: Int, values: Doubles, format: Format) -> Bool {
+  require 0 <= scale <= 255
+
+  every value in values { value.abs() <= largest_under(scale, format) }
+}
+
 // The smallest scale that clips nothing. It's at least 1, so that there's a finer one to try.
 inline fn unclipped_scale(values: Doubles, format: Format) -> u8? {
+  claim result != 0
+  claim every scale in 1..=255 {
+    clips_nothing(scale, values, format) == (result is some(smallest) and scale >= smallest)
+  } by {
+    clipping_goes_by_bits(u8(scale), values, format)
+  }
+
   // A magnitude's bits sort as it does, with infinity and NaN last, and doubling adds 2^52 to them.
   var highest = 0
   for i in 0..block_size { highest = max(highest, Int.wrap(values[i].abs().bits())) }
