@@ -7,7 +7,7 @@ pub module
 
 part collection
 
-import ./core/accumulator { Accumulator }
+import ./core/accumulator { Accumulator, to_double }
 import ./core/block { Block, block_size, code_at, packed_size, scale_bias, value_of }
 import ./core/element
 import ./core/group { group_size, read_lane, write_lane }
@@ -175,7 +175,9 @@ pub fn Vector.exponents(self) -> List<Int> {
 // one. The formats may differ.
 pub fn Vector.dot(self, other: Vector) -> F64 fails WrongSize {
   claim fails == (other.size != @size)
-  claim if succeeds { identical(result, @unrounded_dot(other).rounded()) }
+  claim if succeeds {
+    identical(result, to_double(exact_dot(self, other, block_count(@size))))
+  }
 
   other.check_size(@size)
   @unrounded_dot(other).rounded()

@@ -4,6 +4,8 @@
 // Each limb stands for 32 bits, but has room for 128. So a term goes in one limb, and the carries
 // wait until the total is read. A limb could take 2^64 terms, which is more than memory can supply.
 
+part proofs/rounding
+
 import ./block { power_of_two, scale_bias }
 import ./element { unit_exponent }
 
@@ -50,23 +52,91 @@ pub fn Accumulator.add(edit self, sum: i32, left_scale: u8, right_scale: u8) {
   proof one_limb_changed(old @limbs, @limbs, shift / limb_bits, limb_count)
 }
 
+// The double for a total, which is a multiple of 2^-264. Only the conversion rounds, and
+// `shortening_keeps_the_nearest` shows that it rounds as it would with the whole total.
+pub spec fn to_double(total: Int) -> F64 {
+  opaque
+
+  dropped = spare_bits(total, limb_count)
+  F64(shortened(total, dropped)) * power_of_two(dropped - 264)
+}
+
+// How many bits a total can drop and still have over 60, in whole limbs and at most `limbs` of
+// them.
+spec fn spare_bits(total: Int, limbs: Int) -> Int {
+  require limbs >= 0
+
+  claim 0 <= result <= limb_bits * limbs
+  claim result == 0 or total.floor_div(1 << result).abs() >= 1 << 60
+
+  bits = limb_bits * limbs
+  if limbs == 0 or total.floor_div(1 << bits).abs() >= 1 << 60 { return bits }
+  spare_bits(total, limbs - 1)
+}
+
+// Drops a total's low bits, and makes it odd if any of them was set.
+spec fn shortened(total: Int, dropped: Int) -> Int {
+  require dropped >= 0
+
+  kept = total.floor_div(1 << dropped)
+  if total != kept * (1 << dropped) and kept % 2 == 0 { kept + 1 } else { kept }
+}
+
+// Rounding the number to a double's 53 bits, with ties to even, gives significand × 2^exponent.
+spec fn rounds_to(number: Int, significand: Int, exponent: Int) -> Bool {
+  require exponent >= 0
+
+  step = 1 << exponent
+  distance = (number - significand * step).abs()
+  number.abs() < (1 << 53) * step
+    and (exponent == 0 or number.abs() >= (1 << 52) * step)
+    and (2 * distance < step or (2 * distance == step and significand % 2 == 0))
+}
+
+// A total is never rounded twice.
+pub proof fn shortening_keeps_the_nearest(total: Int, significand: Int, exponent: Int) {
+  spec dropped = spare_bits(total, limb_count)
+
+  require exponent >= 0, rounds_to(shortened(total, dropped), significand, exponent)
+
+  claim rounds_to(total, significand, exponent + dropped)
+
+  if dropped > 0 {
+    long_total_rounds_alike(total, dropped, significand, exponent)
+  }
+}
+
 // The nearest double to the total, or of two, the even one. Every total is well inside their range.
 pub fn Accumulator.rounded(self) -> F64 {
+  claim identical(result, to_double(@value())) by { unfold to_double(@value()) }
+
   // After the carries, the total is `top` followed by the digits, in two's complement.
   var digits = [u32(0); limb_count], top = i128(0)
   for i, limb in @limbs {
+    invariant value_of(@limbs, i) == top * (1 << (limb_bits * i)) + digits_value(digits, i)
+
+    spec (before, carry) = (digits, top)
     digits[i] = u32.wrap(top + limb)
     top = (top + limb) >> limb_bits
+    proof carried(@limbs, before, digits, i, carry, top)
   }
 
   // Move digits into `top` until it has more bits than a double keeps.
   var left = limb_count
   while left > 0 and top.abs() < 1 << 60 {
+    invariant @value() == top * (1 << (limb_bits * left)) + digits_value(digits, left)
+    invariant spare_bits(@value(), limb_count) == spare_bits(@value(), left)
+
+    proof split_at(@value(), top, digits, left)
     left -= 1
     top = top * (1 << limb_bits) + digits[left]
   }
 
+  proof split_at(@value(), top, digits, left)
+
   // The digits that are left can only break a tie, and one low bit does that as well as they would.
-  if digits[..left].any(digit => digit != 0) { top |= 1 }
+  if digits[..left].any(digit => digit != 0) { top = 2 * (top >> 1) + 1 }
+  prove spare_bits(@value(), limb_count) == limb_bits * left
+  prove top == shortened(@value(), limb_bits * left)
   F64(top) * power_of_two(left * limb_bits + lowest_exponent)
 }
