@@ -8,9 +8,12 @@ pub module
 part collection
 
 import ./core/accumulator { Accumulator, to_double }
-import ./core/block { Block, block_size, code_at, packed_size, scale_bias, value_of }
+import ./core/block {
+  Block, block_size, bytes_of_block, code_at, code_in, packed_size, scale_bias, value_of,
+}
 import ./core/element
 import ./core/group { group_size, read_lane, write_lane }
+import ./core/nearest { nearest_code, zero_stays_zero }
 import ./core/products { defined_sum, sum_of_products }
 import ./core/quantize { is_storable, limit, quantize }
 import ./core/ranking
@@ -63,9 +66,7 @@ pub Vector is Equal
 spec fn Vector.block_bytes(self, number: Int) -> [u8] {
   require 0 <= number < block_count(@size)
 
-  claim result.size == packed_size(@format)
-
-  @packed[number * packed_size(@format)..(number + 1) * packed_size(@format)]
+  bytes_of_block(@packed, number, @format)
 }
 
 // The size, with the padding.
@@ -75,7 +76,7 @@ spec fn Vector.padded_size(self) -> Int { block_count(@size) * block_size }
 spec fn Vector.code(self, index: Int) -> u8 {
   require 0 <= index < @padded_size()
 
-  code_at(@block_bytes(index / block_size), index % block_size)
+  code_in(@packed, index, @format)
 }
 
 // The scale that the bytes hold for the value at an index.
@@ -85,8 +86,10 @@ spec fn Vector.scale(self, index: Int) -> u8 {
   @block_bytes(index / block_size)[0]
 }
 
-spec fn Vector.has_zero_padding(self) -> Bool {
-  every index in @size..@padded_size() { @code(index) == 0 }
+spec fn has_zero_padding(packed: [u8], size: Size, format: Format) -> Bool {
+  require packed.size == byte_size(size, format)
+
+  every index in size..block_count(size) * block_size { code_in(packed, index, format) == 0 }
 }
 
 // How many bytes a vector of `size` values takes.
@@ -104,14 +107,53 @@ pub fn pack(values: [F64], format: Format) -> Vector fails BadValue {
   claim succeeds == every value in values { is_storable(value, format) }
   claim if fails problem { is_first_bad_value(problem, values, format) }
   claim if succeeds { result.size == values.size and result.format == format }
+  claim if succeeds { has_zero_padding(result.packed, values.size, format) }
+  claim if succeeds {
+    every number in 0..block_count(values.size) {
+      is_quantized(result.block_bytes(number), padded_block(values, number), format)
+    }
+  }
+
+  claim if succeeds {
+    every index, value in values {
+      result.code(index) == nearest_code(value, result.scale(index), format)
+    }
+  }
 
   var packed = List.filled(byte_size(values.size, format), u8(0))
   for number in 0..block_count(values.size) {
+    invariant every done in 0..number {
+      is_quantized(bytes_of_block(packed, done, format), padded_block(values, done), format)
+    }
+
+    spec before = packed
     block = quantize(padded_block(values, number), format) else fail first_bad_value(values, format)
     block.pack(format, edit packed.chunk(number, packed_size(format)))
+    prove every done in 0..number {
+      bytes_of_block(packed, done, format) == bytes_of_block(before, done, format)
+    }
+
+    prove is_quantized(bytes_of_block(packed, number, format), padded_block(values, number), format)
+  }
+
+  prove every index in 0..block_count(values.size) * block_size {
+    bytes = bytes_of_block(packed, index / block_size, format)
+    code_at(bytes, index % block_size)
+      == if index < values.size { nearest_code(values[index], bytes[0], format) } else { 0 }
+  } by {
+    bytes = bytes_of_block(packed, index / block_size, format)
+    prove is_quantized(bytes, padded_block(values, index / block_size), format)
+    zero_stays_zero(bytes[0], format)
   }
 
   Vector { format, size: values.size, packed }
+}
+
+// The bytes hold the block that `quantize` makes of these values.
+spec fn is_quantized(bytes: [u8], values: [F64; block_size], format: Format) -> Bool {
+  quantize(values, format) is some(block)
+    and bytes.first() == block.scale
+    and every i in 0..block_size { code_at(bytes, i) == block.codes[i] }
 }
 
 fn padded_block(values: [F64], number: Size) -> [F64; block_size] {
@@ -215,7 +257,7 @@ pub fn Vector.bytes(self) -> [u8] { @packed }
 pub fn Vector.from_bytes(bytes: [u8], size: Size, format: Format) -> Vector fails BadBytes {
   claim if bytes.size != byte_size(size, format) {
     fails :wrong_length(byte_size(size, format))
-  } else if (Vector { format, size, packed: bytes }).has_zero_padding() {
+  } else if has_zero_padding(bytes, size, format) {
     succeeds
   } else {
     fails :nonzero_padding
@@ -226,15 +268,23 @@ pub fn Vector.from_bytes(bytes: [u8], size: Size, format: Format) -> Vector fail
   }
 
   if bytes.size != byte_size(size, format) { fail :wrong_length(byte_size(size, format)) }
-  vector = Vector { format, size, packed: bytes }
 
   // A dot product takes whole blocks, so it would count a value in the padding.
   used = size % block_size
-  if used > 0 and vector.block(size / block_size).codes[used..].any(code => code != 0) {
-    fail :nonzero_padding
+  if used > 0 {
+    last = Block.unpack(format, bytes.chunk(size / block_size, packed_size(format)))
+    prove if has_zero_padding(bytes, size, format) {
+      every i in used..block_size { last.codes[i] == 0 }
+    } by {
+      prove every i in used..block_size { last.codes[i] == 0 } by {
+        prove code_in(bytes, size - used + i, format) == 0
+      }
+    }
+
+    if last.codes[used..].any(code => code != 0) { fail :nonzero_padding }
   }
 
-  vector
+  Vector { format, size, packed: bytes }
 }
 
 fn Vector.check_size(self, expected: Size) fails WrongSize {

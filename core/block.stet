@@ -30,6 +30,15 @@ pub fn packed_size(format: Format) -> Size {
   tail_start(tail_count(format))
 }
 
+// One of several packed blocks that follow each other.
+pub spec fn bytes_of_block(packed: [u8], number: Int, format: Format) -> [u8] {
+  require number >= 0, (number + 1) * packed_size(format) <= packed.size
+
+  claim result.size == packed_size(format)
+
+  packed[number * packed_size(format)..(number + 1) * packed_size(format)]
+}
+
 // The layout at the top of this file. A tail that a format doesn't have counts as zeros.
 pub spec fn code_at(bytes: [u8], i: Int) -> u8 {
   require 0 <= i < block_size
@@ -38,6 +47,13 @@ pub spec fn code_at(bytes: [u8], i: Int) -> u8 {
   first_tail = ((bytes.get(17 + i % 8) else 0) >> (i / 8 * 2)) & 3
   second_tail = ((bytes.get(25 + i % 8) else 0) >> (i / 8 * 2)) & 3
   u8(16 * head + 4 * first_tail + second_tail)
+}
+
+// The code at an index in several packed blocks.
+pub spec fn code_in(packed: [u8], index: Int, format: Format) -> u8 {
+  require index >= 0, (index / block_size + 1) * packed_size(format) <= packed.size
+
+  code_at(bytes_of_block(packed, index / block_size, format), index % block_size)
 }
 
 pub fn power_of_two(exponent: Int) -> F64 {

@@ -5,10 +5,13 @@
 // A larger one can hold nothing in the coarse one's range that the coarse one can't, and a smaller
 // one clips more off the largest value than the other 31 could gain.
 
-part proofs/clipping
+part proofs/clipping, proofs/elements
 
-import ./block { Block, block_size, power_of_two, scale_bias }
-import ./element { Format, sign_bit }
+import ./block { Block, block_size, power_of_two, scale_bias, unit_value }
+import ./element { Format, sign_bit, units }
+import ./nearest {
+  code_of_rank, magnitude_of, nearest_code, nearest_rank, rank_count, reaches, tie_below,
+}
 
 pub type Doubles = [F64; block_size]
 
@@ -23,8 +26,16 @@ pub spec fn is_storable(value: F64, format: Format) -> Bool {
 // Returns none if a value isn't finite, or is beyond the format's limit.
 pub simd fn quantize(values: Doubles, format: Format) -> Block? {
   claim (result is not none) == every value in values { is_storable(value, format) }
+  claim if result is some(block) {
+    every i in 0..block_size {
+      block.codes[i] == nearest_code(values[i], block.scale, format)
+    }
+  }
 
   coarse_scale = try unclipped_scale(values, format)
+  prove clips_nothing(255, values, format)
+  prove largest_under(255, format) < 1e40 by { cases format }
+  prove every value in values { value.is_finite() }
 
   // All three are magnitudes, divided by the fine scale's power of two. That only rounds a value
   // that's so small that both scales store it as zero.
@@ -44,6 +55,16 @@ pub simd fn quantize(values: Doubles, format: Format) -> Block? {
   var codes = [u8(0); block_size]
   for i in 0..block_size {
     codes[i] = code_of(if is_fine { fine[i] } else { 0.5 * coarse[i] }, values[i] < 0.0)
+  }
+
+  prove every i in 0..block_size {
+    codes[i] == stored_code(values[i], coarse_scale, is_fine, format)
+  }
+
+  prove every i in 0..block_size {
+    codes[i] == nearest_code(values[i], u8(coarse_scale - Int(is_fine)), format)
+  } by {
+    stores_nearest(values[i], coarse_scale, is_fine, format)
   }
 
   Block { scale: if is_fine { coarse_scale - 1 } else { coarse_scale }, codes }
