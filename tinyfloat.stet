@@ -15,7 +15,7 @@ import ./core/element
 import ./core/group { group_size, read_lane, write_lane }
 import ./core/nearest { nearest_code, zero_stays_zero }
 import ./core/products { defined_sum, sum_of_products }
-import ./core/quantize { is_storable, limit, quantize }
+import ./core/quantize { is_best_tried, is_storable, limit, quantize }
 import ./core/ranking
 import ./core/scan { score_group }
 
@@ -149,11 +149,11 @@ pub fn pack(values: [F64], format: Format) -> Vector fails BadValue {
   Vector { format, size: values.size, packed }
 }
 
-// The bytes hold the block that `quantize` makes of these values.
+// The bytes hold the better scale for these values, and the nearest code to each under that scale.
 spec fn is_quantized(bytes: [u8], values: [F64; block_size], format: Format) -> Bool {
-  quantize(values, format) is some(block)
-    and bytes.first() == block.scale
-    and every i in 0..block_size { code_at(bytes, i) == block.codes[i] }
+  bytes.first() is some(scale)
+    and is_best_tried(scale, values, format)
+    and every i in 0..block_size { code_at(bytes, i) == nearest_code(values[i], scale, format) }
 }
 
 fn padded_block(values: [F64], number: Size) -> [F64; block_size] {

@@ -2,7 +2,7 @@
 //
 // A format's magnitudes are numbered from zero up, and that number is called a rank.
 
-import ./block { unit_value }
+import ./block { power_of_two, unit_value }
 import ./element { Format, is_in_format, units }
 
 pub fn rank_count(format: Format) -> Int { 1 << (format.bits - 1) }
@@ -64,4 +64,21 @@ pub proof fn zero_stays_zero(scale: u8, format: Format) {
   rank = nearest_rank(0.0, scale, format)
   prove 1e-45 < unit_value(scale) < 1e45
   if rank > 0 { prove tie_below(rank, scale, format) > 0.0 }
+}
+
+// How far a value is from what a scale stores, divided by the power of two of the scale `base`.
+pub spec fn error_of(value: F64, scale: u8, base: u8, format: Format) -> F64 {
+  require base <= scale <= base + 1
+
+  stored = magnitude_of(nearest_rank(value, scale, format), u8(127 + scale - base), format)
+  (value.abs() * power_of_two(127 - base) - stored).abs()
+}
+
+// The squared error of the first `count` values. It's added up in doubles, so it's slightly off.
+pub spec fn squared_error(values: [F64], count: Int, scale: u8, base: u8, format: Format) -> F64 {
+  require 0 <= count <= values.size, base <= scale <= base + 1
+
+  if count == 0 { return 0.0 }
+  error = error_of(values[count - 1], scale, base, format)
+  squared_error(values, count - 1, scale, base, format) + error * error
 }

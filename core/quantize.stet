@@ -5,12 +5,13 @@
 // A larger one can hold nothing in the coarse one's range that the coarse one can't, and a smaller
 // one clips more off the largest value than the other 31 could gain.
 
-part proofs/clipping, proofs/elements
+part proofs/clipping, proofs/elements, proofs/errors
 
 import ./block { Block, block_size, power_of_two, scale_bias, unit_value }
 import ./element { Format, sign_bit, units }
 import ./nearest {
-  code_of_rank, magnitude_of, nearest_code, nearest_rank, rank_count, reaches, tie_below,
+  code_of_rank, error_of, squared_error, magnitude_of, nearest_code, nearest_rank, rank_count,
+  reaches, tie_below,
 }
 
 pub type Doubles = [F64; block_size]
@@ -23,6 +24,32 @@ pub spec fn is_storable(value: F64, format: Format) -> Bool {
   value.abs() <= format.largest * power_of_two(128)
 }
 
+spec fn is_coarse_scale(scale: Int, values: Doubles, format: Format) -> Bool {
+  1 <= scale <= 255
+    and clips_nothing(scale, values, format)
+    and every lower in 1..scale { not clips_nothing(lower, values, format) }
+}
+
+// The scale is one of the two that are tried, and the other doesn't have less squared error. The
+// prover takes the worst case of each rounding, so this allows 1e-8 of the fine scale's power
+// of two, squared. Closer calls are tested against exact integers.
+pub spec fn is_best_tried(scale: u8, values: Doubles, format: Format) -> Bool {
+  opaque
+
+  any fine in 0..255 {
+    is_coarse_scale(fine + 1, values, format) and is_better_of_two(scale, u8(fine), values, format)
+  }
+}
+
+spec fn is_better_of_two(scale: u8, fine: u8, values: Doubles, format: Format) -> Bool {
+  require fine < 255
+
+  fine_error = squared_error(values, block_size, fine, fine, format)
+  coarse_error = squared_error(values, block_size, fine + 1, fine, format)
+  (scale == fine and fine_error - coarse_error <= 1e-8)
+    or (scale == fine + 1 and coarse_error - fine_error <= 1e-8)
+}
+
 // Returns none if a value isn't finite, or is beyond the format's limit.
 pub simd fn quantize(values: Doubles, format: Format) -> Block? {
   claim (result is not none) == every value in values { is_storable(value, format) }
@@ -31,6 +58,8 @@ pub simd fn quantize(values: Doubles, format: Format) -> Block? {
       block.codes[i] == nearest_code(values[i], block.scale, format)
     }
   }
+
+  claim if result is some(block) { is_best_tried(block.scale, values, format) }
 
   coarse_scale = try unclipped_scale(values, format)
   prove clips_nothing(255, values, format)
@@ -50,7 +79,11 @@ pub simd fn quantize(values: Doubles, format: Format) -> Block? {
   }
 
   // A tie has to go to the fine scale, or repacking could choose another scale for the same values.
-  is_fine = excess_error(wanted, coarse, fine) >= 0.0
+  excess = excess_error(wanted, coarse, fine)
+  is_fine = excess >= 0.0
+  proof chooses_better_scale(values, coarse_scale, wanted, coarse, fine, excess, format)
+  prove is_coarse_scale(coarse_scale, values, format)
+  prove is_best_tried(u8(coarse_scale - Int(is_fine)), values, format) by { unfold is_best_tried }
 
   var codes = [u8(0); block_size]
   for i in 0..block_size {
@@ -120,6 +153,8 @@ inline fn nearest_element(magnitude: F64, rounder: F64, largest: F64) -> F64 {
 // 2^-28, the high parts' total fits in 46 bits and the low parts' in 43. Only the last subtraction
 // rounds.
 inline fn excess_error(wanted: Doubles, coarse: Doubles, fine: Doubles) -> F64 {
+  claim is_excess(result, wanted, coarse, fine)
+
   var high_terms = [0.0; block_size], low_terms = [0.0; block_size]
   for i in 0..block_size {
     high = round_by(wanted[i], rounder_for(-28))
@@ -128,11 +163,32 @@ inline fn excess_error(wanted: Doubles, coarse: Doubles, fine: Doubles) -> F64 {
     low_terms[i] = gap * 2.0 * (wanted[i] - high)
   }
 
+  proof if every i in 0..block_size { are_scaled(wanted[i], coarse[i], fine[i]) } {
+    prove every i in 0..block_size {
+      is_split(
+        high_terms[i],
+        low_terms[i],
+        square(wanted[i], coarse[i]),
+        square(wanted[i], fine[i]),
+      )
+    } by {
+      splits_the_difference(wanted[i], coarse[i], fine[i])
+    }
+
+    totals_differ_alike(high_terms, low_terms, wanted, coarse, fine, block_size)
+  }
+
   total(high_terms) - total(low_terms)
 }
 
 // Adds in eight lanes, so that each addition needn't wait for the one before it.
 inline fn total(terms: Doubles) -> F64 {
+  claim if every term in terms { term.abs() <= 600.0 } {
+    (result - plain_total(terms, block_size)).abs() <= 1e-10
+  } by {
+    unfold plain_total(terms, block_size) 33
+  }
+
   var sums = [0.0; 8]
   for i in 0..8 {
     sums[i] = (terms[i] + terms[i + 8]) + (terms[i + 16] + terms[i + 24])

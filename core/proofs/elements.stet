@@ -173,6 +173,7 @@ proof fn rounds_to_nearest(value: F64, scale: u8, is_fine: Bool, format: Format)
 fn is_encoded_right(code: u8) -> Bool {
   element = F64(units(code)) * unit_value(scale_bias)
   0.5 * (2.0 * element) == element
+    and 2.0 * element == F64(units(code)) * unit_value(scale_bias + 1)
     and code_of(element, false) == code
     and code_of(element, true) == if code == 0 { 0 } else { Int(code) + 128 }
 }
