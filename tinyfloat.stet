@@ -5,7 +5,7 @@
 
 pub module
 
-part collection
+part collection, proofs/repacking
 
 import ./core/accumulator { Accumulator, to_double }
 import ./core/block {
@@ -13,9 +13,12 @@ import ./core/block {
 }
 import ./core/element
 import ./core/group { group_size, read_lane, write_lane }
-import ./core/nearest { nearest_code, zero_stays_zero }
+import ./core/nearest { is_held, nearest_code, zero_stays_zero }
 import ./core/products { defined_sum, sum_of_products }
-import ./core/quantize { is_best_tried, is_storable, limit, quantize }
+import ./core/quantize {
+  best_scale_holds_them, decoded_value_is_held, held_value_is_kept, is_best_tried, is_storable,
+  limit, quantize,
+}
 import ./core/ranking
 import ./core/scan { score_group }
 
@@ -191,18 +194,37 @@ fn first_bad_value(values: [F64], format: Format) -> BadValue {
   panic("a block is only refused for a bad value")
 }
 
+spec fn Vector.decodes_to(self, values: [F64]) -> Bool {
+  values.size == @size and every index in 0..@size {
+    identical(values[index], value_of(@code(index), @scale(index)))
+  }
+}
+
 // The stored values, exactly. Packing them again in this format, or a wider one, changes none.
 pub fn Vector.decode(self) -> List<F64> {
-  claim result.size == @size
-  claim every index in 0..@size {
-    identical(result[index], value_of(@code(index), @scale(index)))
-  }
+  claim @decodes_to(result)
 
   var values = List<F64>()
   values.reserve(block_count(@size) * block_size)
   for number in 0..block_count(@size) { values.extend(@block(number).values()) }
   values.truncate(@size)
   values
+}
+
+pub proof fn repacking_changes_nothing(vector: Vector, format: Format) {
+  require format.bits >= vector.format.bits
+
+  claim pack(vector.decode(), format).decode() == vector.decode()
+
+  values = vector.decode()
+  prove every index in 0..values.size { is_storable(values[index], format) } by {
+    decoded_is_held(vector, values, index, format)
+  }
+
+  repacked = pack(values, format)
+  prove every index in 0..values.size { repacked.decode()[index] == values[index] } by {
+    repacked_is_same(vector, values, repacked, index)
+  }
 }
 
 // The shared exponent of each block, from -127 to 128.

@@ -47,7 +47,12 @@ spec fn highest_reached(value: F64, count: Int, scale: u8, format: Format) -> In
 }
 
 pub spec fn nearest_rank(value: F64, scale: u8, format: Format) -> Int {
-  highest_reached(value, rank_count(format), scale, format)
+  highest_reached(value.abs(), rank_count(format), scale, format)
+}
+
+// The scale can hold the value exactly.
+pub spec fn is_held(value: F64, scale: u8, format: Format) -> Bool {
+  value.abs() == magnitude_of(nearest_rank(value, scale, format), scale, format)
 }
 
 // Zero has no sign.

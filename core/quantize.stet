@@ -5,13 +5,13 @@
 // A larger one can hold nothing in the coarse one's range that the coarse one can't, and a smaller
 // one clips more off the largest value than the other 31 could gain.
 
-part proofs/clipping, proofs/elements, proofs/errors
+part proofs/clipping, proofs/elements, proofs/errors, proofs/repacking
 
-import ./block { Block, block_size, power_of_two, scale_bias, unit_value }
-import ./element { Format, sign_bit, units }
+import ./block { Block, block_size, power_of_two, scale_bias, unit_value, value_of }
+import ./element { Format, defined_units, is_in_format, sign_bit, units }
 import ./nearest {
-  code_of_rank, error_of, squared_error, magnitude_of, nearest_code, nearest_rank, rank_count,
-  reaches, tie_below,
+  code_of_rank, error_of, is_held, squared_error, magnitude_of, nearest_code, nearest_rank,
+  rank_count, reaches, tie_below,
 }
 
 pub type Doubles = [F64; block_size]
