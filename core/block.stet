@@ -49,6 +49,15 @@ pub spec fn code_at(bytes: [u8], i: Int) -> u8 {
   u8(16 * head + 4 * first_tail + second_tail)
 }
 
+pub spec fn codes_of(bytes: [u8]) -> [u8] {
+  opaque
+
+  claim result.size == block_size
+  claim every i in 0..block_size { result[i] == code_at(bytes, i) }
+
+  range_list(0, block_size).map(i => code_at(bytes, i))
+}
+
 // The code at an index in several packed blocks.
 pub spec fn code_in(packed: [u8], index: Int, format: Format) -> u8 {
   require index >= 0, (index / block_size + 1) * packed_size(format) <= packed.size

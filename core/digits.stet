@@ -6,11 +6,15 @@
 // and those are exactly the magnitudes of fp4. So an element is written in base 4, with an fp4
 // element for each digit, and one table of 8 KB serves every pair of formats.
 
+part proofs/digit_sums
+
 import ./block {
-  Codes, block_size, heads_size, heads_start, packed_size, tail_count, tail_size, tail_start,
+  Codes, block_size, code_at, codes_of, heads_size, heads_start, packed_size, tail_count, tail_size,
+  tail_start,
 }
-import ./element { Format, max_units, units }
-import ./group { group_size }
+import ./element { Format, defined_units, max_units, units }
+import ./group { Lane, group_size, lane_of }
+import ./products { defined_sum }
 
 pub type Sums = [i32; group_size]
 
@@ -32,6 +36,8 @@ const high_weight = 64
 const products_by_code: List<Products> = List.filled_by(256, code => products_of(u8(code)))
 
 fn products_of(code: u8) -> Products {
+  claim are_products_of(result, code)
+
   var products = Products { low: [0; 16], high: [0; 16] }
   for digit in 0..16 {
     biased = units(code) * digit_value(u8(digit)) + product_bias
@@ -46,16 +52,26 @@ fn products_of(code: u8) -> Products {
 pub inline fn sums_of_products(query: Codes, blocks: [u8], format: Format) -> Sums {
   require blocks.size == packed_size(format) * group_size
 
+  claim every lane in 0..group_size {
+    result[lane] == defined_sum(query, codes_of(lane_of(blocks, lane)), block_size)
+  } by {
+    digits_make_the_sum(query, lane_of(blocks, lane), format)
+  }
+
   heads = rows(blocks, heads_start, heads_size)
-  var sums = digit_sums(query, (i, lane) => {
+  var sums = digit_sums(query, proof_only(Digits { blocks, place: 0 }), (i, lane) => {
     pair = heads[i * group_size + lane]
     (pair & 15, pair >> 4)
   })
 
   // No sum reaches 2^21, so nothing in this file wraps. Guards would cost more than the work does.
   for tail in 0..tail_count(format) {
+    invariant every lane in 0..group_size {
+      sums[lane] == leading_sum(query, lane_of(blocks, lane), tail)
+    }
+
     tails = rows(blocks, tail_start(tail), tail_size)
-    lower = digit_sums(query, (i, lane) => {
+    lower = digit_sums(query, proof_only(Digits { blocks, place: tail + 1 }), (i, lane) => {
       pair = heads[i * group_size + lane]
       bits = tails[i % tail_size * group_size + lane] >> (i / tail_size * 2)
       (tail_digit(pair, bits), tail_digit(pair >> 4, bits >> 4))
@@ -80,13 +96,39 @@ inline fn tail_digit(head: u8, tail: u8) -> u8 {
 
 // For each lane, the sum of the products of the query's units with one digit of each element.
 // `digits_at(i, lane)` gives the digits of elements i and i + 16.
-inline fn digit_sums(query: Codes, digits_at: fn(Int, Int) -> (u8, u8)) -> Sums {
+inline fn digit_sums(
+  query: Codes,
+  digits: ProofOnly<Digits>,
+  digits_at: fn(Int, Int) -> (u8, u8),
+) -> Sums {
+  proved require every i in 0..16 {
+    every lane in 0..group_size {
+      digits_at(i, lane) == (digits.at(i, lane), digits.at(i + 16, lane))
+    }
+  }
+
+  claim every lane in 0..group_size { result[lane] == digits.sum(query, lane, 16) }
+
   var lows = [u16(0); group_size], highs = [u16(0); group_size]
   for i in 0..16 {
+    invariant every lane in 0..group_size {
+      lows[lane] <= 255 * i
+        and highs[lane] <= 255 * i
+        and highs[lane] * high_weight + lows[lane]
+          == digits.sum(query, lane, i) + 2 * i * product_bias
+    }
+
+    proof table_has_products(query[i])
+    proof table_has_products(query[i + 16])
     Products { low: first_low, high: first_high } = products_by_code[query[i]]
     Products { low: second_low, high: second_high } = products_by_code[query[i + 16]]
     var low: Row = [0; group_size], high: Row = [0; group_size]
     for lane in 0..group_size {
+      invariant every done in 0..lane {
+        high[done] * high_weight + low[done]
+          == pair_sum(query, lane_of(digits.blocks, done), digits.place, i) + 2 * product_bias
+      }
+
       (first, second) = digits_at(i, lane)
       low[lane] = first_low[first & 15] +% second_low[second & 15]
       high[lane] = first_high[first & 15] +% second_high[second & 15]

@@ -6,6 +6,16 @@ pub const group_size = 32
 
 pub type Lane = Int where 0 <= it < group_size
 
+// The bytes of the vector in a lane.
+pub spec fn lane_of(group: [u8], lane: Lane) -> [u8] {
+  opaque
+
+  claim result.size == group.size / group_size
+  claim every i in 0..result.size { result[i] == group[i * group_size + lane] }
+
+  range_list(0, group.size / group_size).map(i => group[i * group_size + lane])
+}
+
 pub fn write_lane(edit group: [u8], lane: Lane, bytes: [u8]) {
   require group.size == bytes.size * group_size
 

@@ -53,7 +53,7 @@ pub inline fn sum_of_products(left: Codes, right: Codes) -> i32 {
 spec fn defined_product(left: u8, right: u8) -> Int { defined_units(left) * defined_units(right) }
 
 // The sum of the first `count` products.
-pub spec fn defined_sum(left: Codes, right: Codes, count: Int) -> Int {
-  if not (0 < count <= block_size) { return 0 }
+pub spec fn defined_sum(left: [u8], right: [u8], count: Int) -> Int {
+  if not (0 < count <= min(left.size, right.size)) { return 0 }
   defined_sum(left, right, count - 1) + defined_product(left[count - 1], right[count - 1])
 }
