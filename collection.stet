@@ -12,6 +12,17 @@ pub type Collection {
   pub readonly size: Size,
   groups: List<u8>,  // The last group's unused lanes hold zeros.
 }
+  claim @groups.size == @size.ceil_div(group_size) * (group_size * byte_size(@dimensions, @format))
+  claim every index in 0..@size {
+    packed = vector_in(@groups, index, byte_size(@dimensions, @format))
+    has_zero_padding(packed, @dimensions, @format)
+  }
+
+spec fn Collection.packed_at(self, index: Int) -> [u8] {
+  require 0 <= index < @size
+
+  vector_in(@groups, index, byte_size(@dimensions, @format))
+}
 
 pub data WrongFormat { expected: Format, found: Format }
 
@@ -29,6 +40,9 @@ pub fn Collection.new(dimensions: Size, format: Format) -> Collection {
 pub fn Collection.push(edit self, vector: Vector) fails WrongSize | WrongFormat {
   claim fails == (vector.size != @dimensions or vector.format != @format)
   claim if succeeds { @size == old @size + 1 } else { identical(self, old self) }
+  claim @format == old @format and @dimensions == old @dimensions
+  claim if succeeds { @packed_at(old @size) == vector.packed }
+  claim every index in 0..old @size { @packed_at(index) == (old self).packed_at(index) }
 
   vector.check_size(@dimensions)
   if vector.format != @format { fail WrongFormat { expected: @format, found: vector.format } }
@@ -43,6 +57,9 @@ pub fn Collection.push(edit self, vector: Vector) fails WrongSize | WrongFormat 
 // A copy of the vector at an index.
 pub fn Collection.get(self, index: Int) -> Vector? {
   claim (result is not none) == (0 <= index < @size)
+  claim if result is some(vector) {
+    vector.packed == @packed_at(index) and vector.size == @dimensions and vector.format == @format
+  }
 
   if not (0 <= index < @size) { return none }
   packed = read_lane(@group(index / group_size), index % group_size)

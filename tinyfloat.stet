@@ -12,7 +12,7 @@ import ./core/block {
   Block, block_size, bytes_of_block, code_at, code_in, packed_size, scale_bias, value_of,
 }
 import ./core/element
-import ./core/group { group_size, read_lane, write_lane }
+import ./core/group { group_size, read_lane, vector_in, write_lane }
 import ./core/nearest { is_held, nearest_code, zero_stays_zero }
 import ./core/products { defined_sum, sum_of_products }
 import ./core/quantize {
@@ -63,6 +63,7 @@ BadBytes is Shown {
 // `size` values in packed blocks. The last block is padded with zeros.
 pub type Vector { pub readonly format: Format, pub readonly size: Size, packed: List<u8> }
   where packed.size == byte_size(size, format)
+  claim has_zero_padding(@packed, @size, @format)
 
 pub Vector is Equal
 
@@ -110,7 +111,6 @@ pub fn pack(values: [F64], format: Format) -> Vector fails BadValue {
   claim succeeds == every value in values { is_storable(value, format) }
   claim if fails problem { is_first_bad_value(problem, values, format) }
   claim if succeeds { result.size == values.size and result.format == format }
-  claim if succeeds { has_zero_padding(result.packed, values.size, format) }
   claim if succeeds {
     every number in 0..block_count(values.size) {
       is_quantized(result.block_bytes(number), padded_block(values, number), format)

@@ -16,15 +16,38 @@ pub spec fn lane_of(group: [u8], lane: Lane) -> [u8] {
   range_list(0, group.size / group_size).map(i => group[i * group_size + lane])
 }
 
+// One of several groups that follow each other, whose vectors each take `size` bytes.
+pub spec fn group_in(groups: [u8], number: Int, size: Int) -> [u8] {
+  require number >= 0, size >= 0, (number + 1) * (group_size * size) <= groups.size
+
+  claim result.size == group_size * size
+
+  groups[number * (group_size * size)..(number + 1) * (group_size * size)]
+}
+
+// The bytes of the vector at an index in those groups.
+pub spec fn vector_in(groups: [u8], index: Int, size: Int) -> [u8] {
+  require index >= 0, size >= 0, (index / group_size + 1) * (group_size * size) <= groups.size
+
+  claim result.size == size
+
+  lane_of(group_in(groups, index / group_size, size), index % group_size)
+}
+
 pub fn write_lane(edit group: [u8], lane: Lane, bytes: [u8]) {
   require group.size == bytes.size * group_size
 
   claim every i, byte in bytes { group[i * group_size + lane] == byte }
   claim every at, byte in group { at % group_size == lane or byte == (old group)[at] }
+  claim every other: Lane {
+    lane_of(group, other) == if other == lane { bytes } else { lane_of(old group, other) }
+  }
 
   for i, byte in bytes { group[i * group_size + lane] = byte }
 }
 
 pub fn read_lane(group: [u8], lane: Lane) -> List<u8> {
+  claim result == lane_of(group, lane)
+
   List.filled_by(group.size / group_size, i => group[i * group_size + lane])
 }
