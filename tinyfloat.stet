@@ -5,11 +5,11 @@
 
 pub module
 
-part collection, proofs/repacking
+part collection, proofs/dot, proofs/repacking
 
 import ./core/accumulator { Accumulator, to_double }
 import ./core/block {
-  Block, block_size, bytes_of_block, code_at, code_in, packed_size, scale_bias, value_of,
+  Block, block_size, bytes_of_block, code_at, code_in, codes_of, packed_size, scale_bias, value_of,
 }
 import ./core/element
 import ./core/group { group_size, read_lane, vector_in, write_lane }
@@ -21,6 +21,7 @@ import ./core/quantize {
 }
 import ./core/ranking
 import ./core/scan { score_group }
+import ./core/terms { Term, exact_total, terms_of }
 
 // `:fp4`, `:fp6` or `:fp8`. Each can hold every value of the narrower ones.
 pub type Format = element.Format
@@ -235,13 +236,23 @@ pub fn Vector.exponents(self) -> List<Int> {
   @blocks().map(block => Int(block.scale) - scale_bias)
 }
 
+// The value at an index, as a multiple of 2^-132.
+spec fn Vector.exact_value(self, index: Int) -> Int {
+  if not (0 <= index < @padded_size()) { return 0 }
+  element.defined_units(@code(index)) * (1 << @scale(index))
+}
+
+// The dot product of the first `count` values, in integers of any size, as a multiple of 2^-264.
+spec fn exact_dot(left: Vector, right: Vector, count: Int) -> Int {
+  if count <= 0 { return 0 }
+  exact_dot(left, right, count - 1) + left.exact_value(count - 1) * right.exact_value(count - 1)
+}
+
 // The exact dot product of the stored values, rounded to the nearest double, or of two, the even
 // one. The formats may differ.
 pub fn Vector.dot(self, other: Vector) -> F64 fails WrongSize {
   claim fails == (other.size != @size)
-  claim if succeeds {
-    identical(result, to_double(exact_dot(self, other, block_count(@size))))
-  }
+  claim if succeeds { identical(result, to_double(exact_dot(self, other, @size))) }
 
   other.check_size(@size)
   @unrounded_dot(other).rounded()
@@ -250,26 +261,25 @@ pub fn Vector.dot(self, other: Vector) -> F64 fails WrongSize {
 simd fn Vector.unrounded_dot(self, other: Vector) -> Accumulator {
   require other.size == @size
 
-  claim result.value() == exact_dot(self, other, block_count(@size))
+  claim result.value() == exact_dot(self, other, @size) by { terms_make_the_dot(self, other) }
 
   var total = Accumulator.new()
   for number in 0..block_count(@size) {
-    invariant total.value() == exact_dot(self, other, number)
+    invariant total.value() == exact_total(@terms_with(other), number)
 
     left = @block(number)
     right = other.block(number)
+    prove right.codes == codes_of(other.block_bytes(number))
     total.add(sum_of_products(left.codes, right.codes), left.scale, right.scale)
   }
 
   total
 }
 
-// The dot product of the first `count` blocks, in integers of any size, as a multiple of 2^-264.
-spec fn exact_dot(left: Vector, right: Vector, count: Int) -> Int {
-  if left.size != right.size or not (0 < count <= block_count(left.size)) { return 0 }
-  (a, b) = (left.block(count - 1), right.block(count - 1))
-  sum = defined_sum(a.codes, b.codes, block_size)
-  exact_dot(left, right, count - 1) + sum * (1 << (a.scale + b.scale))
+spec fn Vector.terms_with(self, other: Vector) -> [Term] {
+  require other.size == @size
+
+  terms_of(@blocks(), other.packed, other.format)
 }
 
 // The packed blocks, which core/block.stet describes. They don't include the size or the format.
@@ -314,6 +324,10 @@ fn Vector.check_size(self, expected: Size) fails WrongSize {
 }
 
 fn Vector.blocks(self) -> List<Block> {
+  claim never panics
+  claim result.size == block_count(@size)
+  claim every number, block in result { block == @block(number) }
+
   List.filled_by(block_count(@size), number => @block(number))
 }
 
