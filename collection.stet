@@ -66,16 +66,47 @@ pub fn Collection.get(self, index: Int) -> Vector? {
   Vector { format: @format, size: @dimensions, packed }
 }
 
+spec fn Collection.terms_at(self, query: [Block], index: Int) -> [Term] {
+  require 0 <= index < @size, query.size == block_count(@dimensions)
+
+  terms_of(query, @packed_at(index), @format)
+}
+
+spec fn Collection.are_scores(self, scores: [F64], query: Vector) -> Bool {
+  require query.size == @dimensions
+
+  scores.size == @size
+    and every index, score in scores { is_score(score, @terms_at(query.blocks(), index)) }
+}
+
 // What `query.dot` gives for each vector, in order. The query can be in any format, and an fp8 one
 // takes no longer than an fp4 one. A large collection is scored on every core.
 pub fn Collection.scores(self, query: Vector) -> List<F64> fails WrongSize {
   claim fails == (query.size != @dimensions)
+  claim if succeeds { @are_scores(result, query) }
 
   query.check_size(@dimensions)
   blocks = query.blocks()
   var scores = List.filled(@size, 0.0)
   scores.parallel_chunks(batch_size, (start, edit batch) => @score_batch(blocks, start, edit batch))
   scores
+}
+
+// A score is what `dot` returns, or else the total of `dot`'s own terms in doubles that hold it.
+pub proof fn a_score_is_the_dot_product(
+  collection: Collection,
+  index: Int,
+  vector: Vector,
+  query: Vector,
+) {
+  require 0 <= index < collection.size, collection.packed_at(index) == vector.packed
+  require vector.format == collection.format, query.size == vector.size
+
+  claim if collection.scores(query) returns scores and query.dot(vector) returns dot {
+    identical(scores[index], dot) or is_double_total(scores[index], query.terms_with(vector))
+  }
+
+  terms_make_the_dot(query, vector)
 }
 
 // The `count` vectors that score highest, or all if there are fewer. The best comes first, and of
@@ -89,6 +120,9 @@ pub fn Collection.best(self, query: Vector, count: Size) -> List<Hit> fails Wron
 // Scores the vectors from index `start` on, until `scores` is full.
 fn Collection.score_batch(self, query: [Block], start: Size, edit scores: [F64]) {
   require start % group_size == 0
+  proved require start + scores.size <= @size, query.size == block_count(@dimensions)
+
+  claim every i, score in scores { is_score(score, @terms_at(query, start + i)) }
 
   for at in 0..scores.size by group_size {
     lanes = score_group(query, @group((start + at) / group_size), @format)

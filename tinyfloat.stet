@@ -21,7 +21,7 @@ import ./core/quantize {
 }
 import ./core/ranking
 import ./core/scan { score_group }
-import ./core/terms { Term, exact_total, terms_of }
+import ./core/terms { Term, exact_total, is_double_total, is_score, terms_of }
 
 // `:fp4`, `:fp6` or `:fp8`. Each can hold every value of the narrower ones.
 pub type Format = element.Format

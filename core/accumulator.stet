@@ -58,7 +58,8 @@ pub spec fn to_double(total: Int) -> F64 {
   opaque
 
   dropped = spare_bits(total, limb_count)
-  F64(shortened(total, dropped)) * power_of_two(dropped - 264)
+  kept = i128.of(shortened(total, dropped)) else return F64.infinity()  // No limbs hold so much.
+  F64(kept) * power_of_two(dropped - 264)
 }
 
 // How many bits a total can drop and still have over 60, in whole limbs and at most `limbs` of

@@ -54,6 +54,8 @@ spec fn defined_product(left: u8, right: u8) -> Int { defined_units(left) * defi
 
 // The sum of the first `count` products.
 pub spec fn defined_sum(left: [u8], right: [u8], count: Int) -> Int {
+  claim result.abs() <= max(count, 0) * max_product
+
   if not (0 < count <= min(left.size, right.size)) { return 0 }
   defined_sum(left, right, count - 1) + defined_product(left[count - 1], right[count - 1])
 }

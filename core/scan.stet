@@ -1,10 +1,16 @@
 // Scores each vector of a group against a query.
 
-import ./accumulator { Accumulator }
-import ./block { Block, packed_size, unit_value }
-import ./digits { sums_of_products }
+part proofs/lanes
+
+import ./accumulator { Accumulator, to_double }
+import ./block { Block, bytes_of_block, packed_size, unit_value }
+import ./digits { Sums, sums_of_products }
 import ./element { Format }
-import ./group { group_size }
+import ./group { Lane, group_in, group_size, lane_of }
+import ./terms {
+  Term, double_total, exact_total, fits_in_doubles, is_double_total, is_score, reach_of,
+  term_is_in_range, term_of, terms_of,
+}
 
 pub type Scores = [F64; group_size]
 
@@ -15,9 +21,18 @@ const exact_limit = F64(1 << 53)
 const cache_line = 64
 const prefetch_distance = 4096
 
+spec fn lane_terms(query: [Block], group: [u8], lane: Lane, format: Format) -> [Term] {
+  require group.size == query.size * packed_size(format) * group_size
+
+  terms_of(query, lane_of(group, lane), format)
+}
+
 // The exact dot product of the query with each lane, rounded once.
 pub fn score_group(query: [Block], group: [u8], format: Format) -> Scores {
   require group.size == query.size * packed_size(format) * group_size
+
+  claim every lane, score in result { is_score(score, lane_terms(query, group, lane, format)) }
+  tested claim same as wide_scores
 
   narrow_scores(query, group, format) else wide_scores(query, group, format)
 }
@@ -25,11 +40,20 @@ pub fn score_group(query: [Block], group: [u8], format: Format) -> Scores {
 simd fn wide_scores(query: [Block], group: [u8], format: Format) -> Scores {
   require group.size == query.size * packed_size(format) * group_size
 
+  claim every lane, score in result {
+    identical(score, to_double(exact_total(lane_terms(query, group, lane, format), query.size)))
+  }
+
   var totals = [Accumulator.new(); group_size]
   for number, query_block in query {
+    invariant every lane, total in totals {
+      total.value() == exact_total(lane_terms(query, group, lane, format), number)
+    }
+
     blocks = group.chunk(number, packed_size(format) * group_size)
     scales = blocks[..group_size]
     sums = sums_of_products(query_block.codes, blocks, format)
+    proof finds_each_term(query, group, number, sums, format)
     for lane, scale in scales { totals[lane].add(sums[lane], query_block.scale, scale) }
   }
 
@@ -43,13 +67,31 @@ simd fn wide_scores(query: [Block], group: [u8], format: Format) -> Scores {
 simd fn narrow_scores(query: [Block], group: [u8], format: Format) -> Scores? {
   require group.size == query.size * packed_size(format) * group_size
 
+  claim if result is some(scores) {
+    every lane, score in scores {
+      is_double_total(score, lane_terms(query, group, lane, format))
+    }
+  }
+
   // Every partial total is a multiple of its lane's grain, and no larger than its reach.
   var totals = [0.0; group_size], reaches = [0.0; group_size], grains = [F64.infinity(); group_size]
   for number, query_block in query {
+    invariant every lane in 0..group_size {
+      is_tracked(
+        lane_terms(query, group, lane, format),
+        number,
+        totals[lane],
+        reaches[lane],
+        grains[lane],
+      )
+    }
+
+    spec before = (totals, reaches, grains)
     blocks = group.chunk(number, packed_size(format) * group_size)
     for at in 0..blocks.size by cache_line { blocks.prefetch(at + prefetch_distance) }
     scales = blocks[..group_size]
     sums = sums_of_products(query_block.codes, blocks, format)
+    proof finds_each_term(query, group, number, sums, format)
     query_unit = unit_value(query_block.scale)
     for lane in 0..group_size {
       unit = query_unit * unit_value(scales[lane])
@@ -58,9 +100,38 @@ simd fn narrow_scores(query: [Block], group: [u8], format: Format) -> Scores? {
       reaches[lane] += term.abs()
       grains[lane] = if (term != 0.0) & (unit < grains[lane]) { unit } else { grains[lane] }
     }
+
+    prove every lane in 0..group_size {
+      is_tracked(
+        lane_terms(query, group, lane, format),
+        number + 1,
+        totals[lane],
+        reaches[lane],
+        grains[lane],
+      )
+    } by {
+      tracks_one_more(
+        lane_terms(query, group, lane, format),
+        number,
+        before.0[lane],
+        before.1[lane],
+        before.2[lane],
+      )
+    }
   }
 
   var doubtful = 0
   for lane in 0..group_size { doubtful += Int(reaches[lane] >= grains[lane] * exact_limit) }
+  prove every lane in 0..group_size {
+    doubtful > 0 or fits_in_doubles(lane_terms(query, group, lane, format))
+  } by {
+    short_reach_fits(
+      lane_terms(query, group, lane, format),
+      totals[lane],
+      reaches[lane],
+      grains[lane],
+    )
+  }
+
   if doubtful == 0 { totals } else { none }
 }
