@@ -113,6 +113,9 @@ pub proof fn a_score_is_the_dot_product(
 // equal scores, the one that was pushed first.
 pub fn Collection.best(self, query: Vector, count: Size) -> List<Hit> fails WrongSize {
   claim fails == (query.size != @dimensions)
+  claim if succeeds and ranking.has_no_nan(@scores(query)) {
+    ranking.is_ranking(result, @scores(query), count)
+  }
 
   ranking.highest(@scores(query), count)
 }
