@@ -63,6 +63,13 @@ test "a small term of either sign survives between huge ones that cancel" {
   expect score_among_zeros(terms, ones, index) == small
 }
 
+test "a score of zero has no sign" {
+  query = spaced_out([-1.0, -1.0, -1.0, -1.0])
+  size = each(0.0, 1.0, F64(1 << 60))
+  vector = spaced_out([size, -size, size.sign(), -size.sign()])
+  expect score_among_zeros(query, vector, 0).bits() == 0
+}
+
 // Each block has one unit of fp8, which is worth 2^exponent. `pack` would use a finer scale.
 fn single_units(blocks: [(Int, Int)]) -> Vector {
   var bytes = List.filled(33 * blocks.size, u8(0))

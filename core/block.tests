@@ -1,3 +1,5 @@
+import ./model
+
 fn packed(block: Block, format: Format) -> List<u8> {
   var bytes = List.filled(packed_size(format), u8(0))
   block.pack(format, edit bytes)
@@ -40,4 +42,23 @@ test "a scale multiplies each element by its power of two" {
   expect Block { scale: 127, codes: minus_three }.values() == [-3.0; block_size]
   expect Block { scale: 0, codes: minus_three }.values()[0] == F64(-3).ldexp(-127)
   expect Block { scale: 255, codes: minus_three }.values()[31] == F64(-3).ldexp(128)
+}
+
+// The claims call this too, so they'd share a mistake in it.
+test "each power of two is twice the one before" {
+  expect power_of_two(0) == 1.0
+  for exponent in -1022..1023 {
+    expect power_of_two(exponent + 1) == 2.0 * power_of_two(exponent)
+  }
+}
+
+test "every code has the model's value under every scale, and a zero has no sign" {
+  for scale in 0..256 {
+    for code, magnitude in model.magnitudes(8, scale - 127) {
+      var codes = [u8(code); block_size]
+      codes[1] += 128
+      values = Block { scale: u8(scale), codes }.values()
+      expect values[0].bits() == magnitude.bits() and values[1].bits() == (0.0 - magnitude).bits()
+    }
+  }
 }

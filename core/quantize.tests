@@ -41,6 +41,36 @@ test "the last bit of one small value can decide the exponent" {
   expect stored(tie + [F64(0.375).nextafter(1.0)], :fp4).0 == 0
 }
 
+// Returns a block whose squared errors under the exponents 0 and 1 are exactly equal, though many
+// of its values use all of a double's bits. Raising the last value favors 0.
+fn tied_block(edit rng: random.Rng, format: Format) -> List<F64> {
+  // Under 0, clipping 8 costs 16 steps squared, and keeping a value of one step saves 1.
+  step = F64(1).ldexp(3 - format.bits)
+  var values = [8.0] + List.filled(9, step)
+
+  // Keeping x steps saves 1 - 2 × |x - 1|, so each of these sets of three saves 1 as well.
+  for _ in 0..7 {
+    (a, b) = (F64(rng.below(1 << 50)).ldexp(-53), F64(rng.below(1 << 50)).ldexp(-53))
+    values.extend([0.5625 + a, 0.5625 + b, 0.875 - a - b].map(steps => steps * step))
+  }
+
+  rng.shuffle(edit values[..30])
+  values
+}
+
+// The proof allows either exponent when their errors are this close.
+test "a tie goes to the smaller exponent, and one last bit tips it" (seed: u32, format: Format) {
+  var rng = random.new(seed)
+  exponent = rng.between(-127, 127)
+  tied = tied_block(edit rng, format).map(value => value.ldexp(exponent))
+  last = tied[30]
+  for (toward, expected) in [(0.0, exponent + 1), (last, exponent), (1e300, exponent)] {
+    values = tied[..30] + [last.nextafter(toward)]
+    expect stored(values, format).0 == expected
+    expect_best(values, format, exponent, exponent + 1)
+  }
+}
+
 test "each element, each tie and the doubles beside them round as the model's do" {
   format = each(Format.all)
   elements = model.magnitudes(format.bits, 0)
@@ -68,6 +98,13 @@ test "nor does any other exponent" {
 test "zeros, and values too small for any scale, make a block of zero bits" {
   block = quantized([0.0, -0.0, -5e-324, 1e-60], each(Format.all))
   expect block == Block { scale: 0, codes: [0; block_size] }
+}
+
+test "the smallest magnitude that isn't lost is just over half of the smallest element" {
+  format = each(Format.all)
+  smallest = F64(1).ldexp(3 - format.bits - 127)
+  half = smallest / 2.0
+  expect stored([half, -half.nextafter(1.0)], format) == (-127, [0.0, -smallest])
 }
 
 test "the limit is stored, and anything beyond it is refused" {

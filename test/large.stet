@@ -1,5 +1,6 @@
 // Tries the built package on a million vectors, and on a vector of ten million values.
 
+import random
 import tinyfloat { Collection, Format, Hit, pack }
 
 fn many_vectors(format: Format) {
@@ -23,7 +24,29 @@ fn long_vector() {
   if vector.dot(vector) != F64((1 << 60) + 10_000_000) { panic("a long dot product is wrong") }
 }
 
+// The other tests aren't optimized, so this tries the vector instructions on values that vary. As
+// the blocks' exponents spread out, the totals move from doubles to the wide accumulator.
+fn varied_vectors(format: Format) {
+  var rng = random.new(1)
+  for spread in 0..40 {
+    vectors = List.filled_by(100, _ => {
+      pack(List.filled_by(100, i => rng.normal().ldexp(i / 32 * spread)), format)
+    })
+
+    var collection = Collection.new(100, format)
+    for vector in vectors { collection.push(vector) }
+    query = pack(List.filled_by(100, _ => rng.normal()), :fp8)
+    if collection.scores(query) != vectors.map(vector => query.dot(vector)) {
+      panic("a collection's score differs from dot's")
+    }
+  }
+}
+
 fn main() {
-  for format in Format.all { many_vectors(format) }
+  for format in Format.all {
+    many_vectors(format)
+    varied_vectors(format)
+  }
+
   long_vector()
 }
