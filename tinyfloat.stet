@@ -130,23 +130,17 @@ pub fn pack(values: [F64], format: Format) -> Vector fails BadValue {
       is_quantized(bytes_of_block(packed, done, format), padded_block(values, done), format)
     }
 
-    spec before = packed
     block = quantize(padded_block(values, number), format) else fail first_bad_value(values, format)
     block.pack(format, edit packed.chunk(number, packed_size(format)))
-    prove every done in 0..number {
-      bytes_of_block(packed, done, format) == bytes_of_block(before, done, format)
-    }
-
-    prove is_quantized(bytes_of_block(packed, number, format), padded_block(values, number), format)
   }
 
+  // The padding is zeros, and the nearest code to those is 0.
   prove every index in 0..block_count(values.size) * block_size {
     bytes = bytes_of_block(packed, index / block_size, format)
     code_at(bytes, index % block_size)
       == if index < values.size { nearest_code(values[index], bytes[0], format) } else { 0 }
   } by {
     bytes = bytes_of_block(packed, index / block_size, format)
-    prove is_quantized(bytes, padded_block(values, index / block_size), format)
     zero_stays_zero(bytes[0], format)
   }
 

@@ -109,11 +109,12 @@ pub proof fn shortening_keeps_the_nearest(total: Int, significand: Int, exponent
 
 // The nearest double to the total, or of two, the even one. Every total is well inside their range.
 pub fn Accumulator.rounded(self) -> F64 {
-  claim identical(result, to_double(@value())) by { unfold to_double(@value()) }
+  claim identical(result, to_double(@value()))
 
   // After the carries, the total is `top` followed by the digits, in two's complement.
   var digits = [u32(0); limb_count], top = i128(0)
   for i, limb in @limbs {
+    // The digits so far and the carry are worth what their limbs were.
     invariant value_of(@limbs, i) == top * (1 << (limb_bits * i)) + digits_value(digits, i)
 
     spec (before, carry) = (digits, top)

@@ -10,8 +10,8 @@ part proofs/clipping, proofs/elements, proofs/errors, proofs/repacking
 import ./block { Block, block_size, power_of_two, scale_bias, unit_value, value_of }
 import ./element { Format, defined_units, is_in_format, sign_bit, units }
 import ./nearest {
-  code_of_rank, error_of, is_held, squared_error, magnitude_of, nearest_code, nearest_rank,
-  rank_count, reaches, tie_below,
+  code_of_rank, error_of, is_held, magnitude_of, nearest_code, nearest_rank, rank_count, reaches,
+  squared_error, tie_below,
 }
 
 pub type Doubles = [F64; block_size]
@@ -62,9 +62,7 @@ pub simd fn quantize(values: Doubles, format: Format) -> Block? {
   claim if result is some(block) { is_best_tried(block.scale, values, format) }
 
   coarse_scale = try unclipped_scale(values, format)
-  prove clips_nothing(255, values, format)
-  prove largest_under(255, format) < 1e40 by { cases format }
-  prove every value in values { value.is_finite() }
+  prove largest_under(255, format) < 1e40  // So every value is finite.
 
   // All three are magnitudes, divided by the fine scale's power of two. That only rounds a value
   // that's so small that both scales store it as zero.
@@ -82,16 +80,11 @@ pub simd fn quantize(values: Doubles, format: Format) -> Block? {
   excess = excess_error(wanted, coarse, fine)
   is_fine = excess >= 0.0
   proof chooses_better_scale(values, coarse_scale, wanted, coarse, fine, excess, format)
-  prove is_coarse_scale(coarse_scale, values, format)
-  prove is_best_tried(u8(coarse_scale - Int(is_fine)), values, format) by { unfold is_best_tried }
+  prove is_best_tried(u8(coarse_scale - Int(is_fine)), values, format)
 
   var codes = [u8(0); block_size]
   for i in 0..block_size {
     codes[i] = code_of(if is_fine { fine[i] } else { 0.5 * coarse[i] }, values[i] < 0.0)
-  }
-
-  prove every i in 0..block_size {
-    codes[i] == stored_code(values[i], coarse_scale, is_fine, format)
   }
 
   prove every i in 0..block_size {

@@ -59,15 +59,7 @@ pub fn highest(scores: [F64], count: Size) -> List<Hit> {
   }
 
   var hits = kept.into_list()
-  spec unsorted = hits
   hits.sort_with((a, b) => is_worse(b, a))
-  proof if has_no_nan(scores) {
-    any_order_is_best(unsorted, hits, scores, scores.size, count)
-    prove every i in 1..hits.size { comes_before(hits[i - 1].index, hits[i].index, scores) } by {
-      prove not is_worse(hits[i - 1], hits[i])
-      neighbors_differ(hits, i)
-    }
-  }
 
   hits
 }

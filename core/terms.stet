@@ -73,7 +73,6 @@ pub proof fn term_is_in_range(term: Term) {
   claim (term.value() == 0.0) == (term.sum == 0)
 
   (left, right) = (unit_value(term.left_scale), unit_value(term.right_scale))
-  prove 1e-44 <= left <= 1e44 and 1e-44 <= right <= 1e44
   product_is_in_range(left, right)
   multiple_is_in_range(term.sum, term.unit())
 }
@@ -83,9 +82,6 @@ proof fn product_is_in_range(left: F64, right: F64) {
 
   claim 1e-90 <= left * right <= 1e90
 
-  product_keeps_order(1e-44, left, right)
-  product_keeps_order(left, 1e44, right)
-  product_keeps_order(1e-44, right, 1e-44)
   product_keeps_order(right, 1e44, 1e44)
 }
 

@@ -11,15 +11,8 @@ proof fn decoded_is_held(vector: Vector, values: [F64], index: Int, format: Form
 
   claim is_held(value, vector.scale(index), format) and is_storable(value, format)
 
-  only_has_its_bits(vector.block_bytes(index / block_size), index % block_size, vector.format)
   code = if index < values.size { vector.code(index) } else { 0 }
   decoded_value_is_held(value, code, vector.scale(index), format)
-}
-
-proof fn only_has_its_bits(bytes: [u8], i: Int, format: Format) {
-  require bytes.size == packed_size(format), 0 <= i < block_size
-
-  claim element.is_in_format(code_at(bytes, i), format)
 }
 
 proof fn repacked_is_same(vector: Vector, values: [F64], repacked: Vector, index: Int) {

@@ -115,8 +115,6 @@ proof fn digits_make_the_element(code: u8, format: Format) {
       digit_value(digit_of(code, 2)),
       format,
     )
-  } by {
-    cases code
   }
 }
 

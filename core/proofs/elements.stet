@@ -49,6 +49,8 @@ fn try_ties(format: Format) -> Bool {
   }
 }
 
+// A proof can read a constant that the build has worked out, and its type's claim says what that
+// shows. The trial is too long for the prover to run by itself.
 type TieTrial { has_passed: Bool }
   claim if @has_passed { try_ties(:fp4) and try_ties(:fp6) and try_ties(:fp8) }
 
@@ -60,7 +62,6 @@ proof fn tried_tie(rank: Int, scale: u8, is_fine: Bool, format: Format) {
   claim tie_goes_right(rank, scale, is_fine, format)
 
   prove tie_trial.has_passed
-  prove try_ties(format) by { cases format }
 }
 
 proof fn scaling_keeps_order(low: F64, high: F64, coarse_scale: u8, is_fine: Bool) {
@@ -159,12 +160,9 @@ proof fn rounds_to_nearest(value: F64, scale: u8, is_fine: Bool, format: Format)
 
   claim rounded(wanted, format) == element_of(rank, format)
 
-  scaling_keeps_order(value.abs(), value.abs(), u8(scale + Int(is_fine)), is_fine)
   rounding_keeps_order(wanted, wanted, format)
   prove element_of(0, format) == 0.0
-      and element_of(rank_count(format) - 1, format) == format.largest by {
-    cases format
-  }
+    and element_of(rank_count(format) - 1, format) == format.largest
 
   if rank > 0 { side_of_tie(value, rank, scale, is_fine, format) }
   if rank + 1 < rank_count(format) { side_of_tie(value, rank + 1, scale, is_fine, format) }
@@ -225,6 +223,5 @@ proof fn stores_nearest(value: F64, coarse_scale: u8, is_fine: Bool, format: For
   tried_code(code_of_rank(nearest_rank(value, scale, format), format))
   element = rounded(scaled(value.abs(), coarse_scale, is_fine), format)
   expected = element_of(nearest_rank(value, scale, format), format)
-  equal_magnitudes_have_one_code(element, expected, value < 0.0)
   equal_magnitudes_have_one_code(0.5 * (2.0 * element), expected, value < 0.0)
 }

@@ -228,8 +228,6 @@ proof fn doubled_element(element: F64, rank: Int, format: Format) {
 
   claim 2.0 * element == magnitude_of(rank, scale_bias + 1, format)
 
-  prove 2.0 * element == 2.0 * element_of(rank, format)
-
   tried_code(code_of_rank(rank, format))
 }
 

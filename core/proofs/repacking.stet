@@ -59,7 +59,6 @@ proof fn tried_rank(rank: Int, scale: u8, format: Format) {
   claim rank_repacks(rank, scale, format)
 
   prove repacking_trial.has_passed
-  prove try_repacking(format) by { cases format }
 }
 
 proof fn tried_magnitude(value: F64, rank: Int, scale: u8, is_fine: Bool, format: Format) {
@@ -68,7 +67,6 @@ proof fn tried_magnitude(value: F64, rank: Int, scale: u8, is_fine: Bool, format
   claim magnitude_repacks(value.abs(), scale, is_fine, format)
 
   tried_rank(rank, scale, format)
-  prove identical(value.abs(), magnitude_of(rank, scale, format).abs())
 }
 
 proof fn stores_nearest_units(value: F64, coarse_scale: u8, is_fine: Bool, format: Format) {
@@ -79,7 +77,6 @@ proof fn stores_nearest_units(value: F64, coarse_scale: u8, is_fine: Bool, forma
   claim stored_code(value.abs(), coarse_scale, is_fine, format) == code_of_rank(rank, format)
 
   stores_nearest(value.abs(), coarse_scale, is_fine, format)
-  prove identical(value.abs().abs(), value.abs())
 }
 
 // What the trial shows, in the claims' terms.
@@ -105,7 +102,6 @@ proof fn larger_scale_clips_less(value: F64, scale: u8, larger: u8, format: Form
   claim value.abs() <= largest_under(larger, format)
 
   prove all_bits_are_right()
-  prove largest_under(scale, format).bits() == bits_of_largest(scale, format)
   prove largest_under(larger, format).bits() == bits_of_largest(larger, format)
 }
 
@@ -119,8 +115,6 @@ proof fn signed_magnitude(code: u8, rank: Int, scale: u8, format: Format) {
   claim value_of(code, scale) == if code >= 128 { -magnitude } else { magnitude }
 
   tried_rank(rank, scale, format)
-  positive = units(code_of_rank(rank, format))
-  prove defined_units(code) == if code >= 128 { -positive } else { positive }
 }
 
 pub proof fn decoded_value_is_held(value: F64, code: u8, scale: u8, format: Format) {
@@ -130,7 +124,6 @@ pub proof fn decoded_value_is_held(value: F64, code: u8, scale: u8, format: Form
   claim is_held(value, scale, format) and is_storable(value, format)
 
   rank = Int(code % 128) >> (8 - format.bits)
-  prove rank < rank_count(format) and code % 128 == code_of_rank(rank, format) by { cases format }
   signed_magnitude(code, rank, scale, format)
   value_repacks(value, rank, scale, scale == 0, format)
   larger_scale_clips_less(value, scale, 255, format)
@@ -227,13 +220,10 @@ proof fn better_scale_holds_them(values: Doubles, scale: u8, fine: u8, chosen: u
     larger_scale_clips_less(value, scale, max(scale, 1), format)
   }
 
-  prove clips_nothing(max(scale, 1), values, format)
-
   if max(scale, 1) == fine + 1 {
     exact_scale_wins(values, scale, chosen, format)
   } else {
     prove every value in values { is_held(value, scale - 1, format) } by {
-      larger_scale_clips_less(value, fine + 1, scale - 1, format)
       value_repacks(value, nearest_rank(value, scale, format), scale, true, format)
     }
 
@@ -246,7 +236,6 @@ pub proof fn best_scale_holds_them(values: Doubles, scale: u8, chosen: u8, forma
 
   claim are_held(values, chosen, format)
 
-  unfold is_best_tried
   prove every fine in 0..255 {
     if is_coarse_scale(fine + 1, values, format)
         and is_better_of_two(chosen, u8(fine), values, format) {

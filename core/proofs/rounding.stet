@@ -15,14 +15,6 @@ spec fn digits_value(digits: Digits, count: Int) -> Int {
   digits_value(digits, count - 1) + digits[count - 1] * (1 << (limb_bits * (count - 1)))
 }
 
-proof fn same_digits(before: Digits, after: Digits, count: Int) {
-  require 0 <= count <= limb_count, every i in 0..count { after[i] == before[i] }
-
-  claim digits_value(after, count) == digits_value(before, count)
-
-  if count > 0 { same_digits(before, after, count - 1) }
-}
-
 // Carrying out of one more limb leaves the total as it was.
 proof fn carried(limbs: Limbs, before: Digits, after: Digits, at: Int, carry: Int, next: Int) {
   require 0 <= at < limb_count, every i in 0..at { after[i] == before[i] }
@@ -31,9 +23,6 @@ proof fn carried(limbs: Limbs, before: Digits, after: Digits, at: Int, carry: In
 
   claim value_of(limbs, at + 1)
     == next * (1 << (limb_bits * (at + 1))) + digits_value(after, at + 1)
-
-  same_digits(before, after, at)
-  cases at
 }
 
 // A total that's `top` followed by `count` digits has `top` as its high part, and the next digit
@@ -42,12 +31,10 @@ proof fn split_at(total: Int, top: Int, digits: Digits, count: Int) {
   require 0 <= count <= limb_count
   require total == top * (1 << (limb_bits * count)) + digits_value(digits, count)
 
-  claim top == total.floor_div(1 << (limb_bits * count)) by { cases count }
+  claim top == total.floor_div(1 << (limb_bits * count))
   claim if count > 0 {
     longer = top * (1 << limb_bits) + digits[count - 1]
     total == longer * (1 << (limb_bits * (count - 1))) + digits_value(digits, count - 1)
-  } by {
-    cases count
   }
 }
 
@@ -66,11 +53,10 @@ proof fn long_total_rounds_alike(total: Int, dropped: Int, significand: Int, exp
 
   claim rounds_to(total, significand, exponent + dropped)
 
+  // A double keeps at most 53 of those bits.
   prove exponent >= 2
 
   quarter = 1 << (exponent - 2)
-  shift_of_sum(exponent - 2, 2)
-  shift_of_sum(exponent, dropped)
   same_side(total, dropped, (2 * significand - 1) * quarter)
   same_side(total, dropped, (2 * significand + 1) * quarter)
   same_side(total, dropped, (1 << 53) * quarter)
