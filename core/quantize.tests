@@ -44,12 +44,14 @@ test "the last bit of one small value can decide the exponent" {
 // Returns a block whose squared errors under the exponents 0 and 1 are exactly equal, though many
 // of its values use all of a double's bits. Raising the last value favors 0.
 fn tied_block(edit rng: random.Rng, format: Format) -> List<F64> {
-  // Under 0, clipping 8 costs 16 steps squared, and keeping a value of one step saves 1.
+  // Under 0, clipping a peak that's x steps over 8 costs 16 + 8 × x steps squared, and keeping a
+  // value of one step saves 1.
   step = F64(1).ldexp(3 - format.bits)
-  var values = [8.0] + List.filled(9, step)
+  sets = 1 + rng.below(7)
+  var values = [8.0 + F64(7 - sets) / 4.0 * step] + List.filled(30 - 3 * sets, step)
 
   // Keeping x steps saves 1 - 2 × |x - 1|, so each of these sets of three saves 1 as well.
-  for _ in 0..7 {
+  for _ in 0..sets {
     (a, b) = (F64(rng.below(1 << 50)).ldexp(-53), F64(rng.below(1 << 50)).ldexp(-53))
     values.extend([0.5625 + a, 0.5625 + b, 0.875 - a - b].map(steps => steps * step))
   }
