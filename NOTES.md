@@ -18,5 +18,6 @@
 - If two exponents give the same squared error, the block gets the smaller. So repacking what `pack` made gives the same bytes too.
 - Zero has no sign: -0.0 decodes as 0.0, and no score is -0.0. A block of zeros has the exponent -127.
 - Magnitudes of 2^-133 or less are stored as zero in every format, and aren't refused.
+- `from_bytes` refuses any bit that's set in the padding, even the sign of a zero.
 - A vector may be empty, and then its dot product is 0.
 - Of equal scores, `best` puts the vector that was pushed first ahead.

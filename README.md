@@ -60,17 +60,33 @@ These are nanoseconds a vector, for two million vectors of 768 values on a Xeon 
 | `scores`, on four | 23 | 38 | 53 |
 | `scores`, on four, if every total needs the wide accumulator | 66 | 100 | 135 |
 
-## What's proved
-- The total that `dot` rounds is the exact sum of the products of the blocks' elements, under their exponents. That covers the table of products and adding to the accumulator. Reading the elements from their bytes, and the rounding itself, are only tested.
+## What's proved, and where each proof stops
+`stet prove --list-claims` prints the claims. They're about calls that return, and their lemmas are in proofs/ and core/proofs/.
+
+**Packing**
+- `pack` accepts exactly the values that its format can store, and a failure names the first that it can't, and why.
+- Each value is stored as the nearest that its block can hold, and a tie as the even one.
+- Each block gets one of the two exponents that are tried, and the other doesn't have less squared error. The proof stops at errors that differ by under 1e-8 × 4^e, where e is the lower exponent. Closer calls and exact ties are only tested.
+- Packing a vector's decoded values, in its own format or a wider one, succeeds and changes none of them. That includes a vector that was read from bytes.
+
+**Bytes**
+- Blocks are written and read as the layout in core/block.stet says, and `decode` and `exponents` return what the bytes hold.
+- `from_bytes` accepts exactly the bytes that have the right length and only zeros in their padding, and keeps them as they are. Every vector's own bytes are like that.
+
+**Scoring**
+- `dot` adds up the exact products of the stored values, and converts that total to a double once. It first shortens the total, which never changes the double that's nearest. The proof stops at the last two operations: that converting an i128 gives the nearest double, and that scaling it by a power of two is exact, are only tested.
+- A Collection keeps each vector that was pushed at its own index, and `get` returns it.
+- Each of a Collection's scores is either just what `dot` returns, or a sum in doubles of the same terms, one for each block. It's only the second if the terms' magnitudes add up to under 2^53 times the smallest power of two that scales a nonzero term. The proof stops there. That no such sum rounds is a fact of IEEE 754, and is only tested, by a `tested claim` and by vectors that cancel at that limit.
+- `best` returns as many hits as were asked for, or every vector if there are fewer, in order, with ties going to the earlier one. It repeats none, and leaves out none that's better. The proof supposes that no score is NaN, which is only tested.
 - `dot`, `scores` and `best` fail exactly when the sizes differ. `push` fails exactly when the size or the format is wrong, and then changes nothing.
-- `from_bytes` refuses bytes of the wrong length, and keeps those that it accepts as they are.
 
-## What's only tested
+The claims about doubles share `power_of_two` and `unit_value` with the code. Those are tested for every exponent, as is the value of every code under every scale.
+
+## What else is only tested
 Most of these are compared with a slow model that uses integers of any size (core/model.tests).
-- `dot` returns the double that's nearest to the exact total.
-- A Collection gives back the vectors that were pushed, scores them as `dot` does, bit for bit, and ranks them in order.
-- No exponent, tried or not, would give a block less squared error, and each value is stored as the nearest that its block can hold.
-- Repacking decoded values, in the same format or a wider one, changes none of them.
-- Values that can't be stored are refused, and so are bytes whose padding isn't zero.
+- No exponent that wasn't tried would give a block less squared error.
+- Repacking what `pack` made gives the same bytes, and not just the same values.
+- No decoded value or score is -0.0.
+- The optimized build scores as `dot` does, and copes with a million vectors and with ten million values (test/large.stet).
 
-Indexes and sums that aren't proved to be in range are checked at run time, except for the sums in core/digits.stet, which are tested at their extremes.
+Indexes and sums that aren't proved to be in range are checked at run time. The wrapping sums in core/digits.stet and core/products.stet aren't checked, and are proved to give the exact totals.
