@@ -87,6 +87,6 @@ Most of these are compared with a slow model that uses integers of any size (cor
 - No exponent that wasn't tried would give a block less squared error.
 - Repacking what `pack` made gives the same bytes, and not just the same values.
 - No decoded value or score is -0.0.
-- The optimized build scores as `dot` does, and copes with a million vectors and with ten million values (test/large.stet).
+- The optimized build passes the same tests. With AVX-512 and without, it packs as a development build does, scores as `dot` does, and copes with a million vectors and with ten million values (test/optimized.sh).
 
 Indexes and sums that aren't proved to be in range are checked at run time. The wrapping sums in core/digits.stet and core/products.stet aren't checked, and are proved to give the exact totals.

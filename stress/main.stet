@@ -1,6 +1,9 @@
 // Tries the built package on a million vectors, and on a vector of ten million values.
+// test/optimized.sh builds and runs it.
 
+import codec
 import random
+import sha256 { sha256 }
 import tinyfloat { Collection, Format, Hit, pack }
 
 fn many_vectors(format: Format) {
@@ -24,28 +27,34 @@ fn long_vector() {
   if vector.dot(vector) != F64((1 << 60) + 10_000_000) { panic("a long dot product is wrong") }
 }
 
-// The other tests aren't optimized, so this tries the vector instructions on values that vary. As
-// the blocks' exponents spread out, the totals move from doubles to the wide accumulator.
-fn varied_vectors(format: Format) {
-  var rng = random.new(1)
+// As the blocks' exponents spread out, the totals move from doubles to the wide accumulator.
+// Returns the bytes of all that was packed.
+fn varied_vectors(format: Format) -> List<u8> {
+  var rng = random.new(1), packed = List<u8>()
   for spread in 0..40 {
     vectors = List.filled_by(100, _ => {
       pack(List.filled_by(100, i => rng.normal().ldexp(i / 32 * spread)), format)
     })
 
     var collection = Collection.new(100, format)
-    for vector in vectors { collection.push(vector) }
+    for vector in vectors {
+      collection.push(vector)
+      packed.extend(vector.bytes())
+    }
+
     query = pack(List.filled_by(100, _ => rng.normal()), :fp8)
     if collection.scores(query) != vectors.map(vector => query.dot(vector)) {
       panic("a collection's score differs from dot's")
     }
   }
+
+  packed
 }
 
 fn main() {
   for format in Format.all {
     many_vectors(format)
-    varied_vectors(format)
+    Console.print(codec.hex(sha256(varied_vectors(format))))
   }
 
   long_vector()
