@@ -76,11 +76,11 @@ These are nanoseconds a vector, for two million vectors of 768 values on a Xeon 
 **Scoring**
 - `dot` adds up the exact products of the stored values, and converts that total to a double once. It first shortens the total, which never changes the double that's nearest. The proof stops at the last two operations: that converting an i128 gives the nearest double, and that scaling it by a power of two is exact, are only tested.
 - A Collection keeps each vector that was pushed at its own index, and `get` returns it.
-- Each of a Collection's scores is either just what `dot` returns, or a sum in doubles of the same terms, one for each block. It's only the second if the terms' magnitudes add up to under 2^53 times the smallest power of two that scales a nonzero term. The proof stops there. That no such sum rounds is a fact of IEEE 754, and is only tested, by a `tested claim` and by vectors that cancel at that limit.
+- Each of a Collection's scores is either just what `dot` returns, or a sum in doubles of the same terms, one for each block. It's only the second if the terms' magnitudes add up to under 2^53 times the smallest power of two that scales a nonzero term. The proof stops there. That a double holds each term exactly, and that no such sum rounds, are facts of IEEE 754. They're only tested, by a `tested claim` and by vectors that cancel at that limit.
 - `best` returns as many hits as were asked for, or every vector if there are fewer, in order, with ties going to the earlier one. It repeats none, and leaves out none that's better. The proof supposes that no score is NaN, which is only tested.
 - `dot`, `scores` and `best` fail exactly when the sizes differ. `push` fails exactly when the size or the format is wrong, and then changes nothing.
 
-The claims about doubles share `power_of_two` and `unit_value` with the code. Those are tested for every exponent, as is the value of every code under every scale.
+The claims about doubles share `power_of_two` and `unit_value` with the code. Those are tested for every exponent, as is the value of every code under every scale, and a product under every pair of scales.
 
 ## What else is only tested
 Most of these are compared with a slow model that uses integers of any size (core/model.tests).

@@ -82,6 +82,19 @@ fn single_units(blocks: [(Int, Int)]) -> Vector {
   Vector.from_bytes(bytes, blocks.size * block_size, :fp8)
 }
 
+// The claims scale a term just as the code does, so they'd share a mistake at either end.
+test "a product is exact under every pair of scales" {
+  exponents = List.filled_by(256, scale => scale - 132)
+  vectors = exponents.map(exponent => single_units([(1, exponent)]))
+  collection = collection_of(vectors, block_size, :fp8)
+  for query_exponent in exponents {
+    query = single_units([(-1, query_exponent)])
+    expected = exponents.map(exponent => F64(-1).ldexp(query_exponent + exponent))
+    expect collection.scores(query) == expected
+    expect vectors.map(vector => query.dot(vector)) == expected
+  }
+}
+
 test "terms that each fit in a double, but don't together, are added exactly" {
   doublings = each(0..=5)
   (count, exponent) = (1 << doublings, 53 - doublings)
