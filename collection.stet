@@ -39,6 +39,14 @@ pub fn Collection.new(dimensions: Size, format: Format) -> Collection {
 // Adds a copy of a vector, whose index is the number of vectors that came before it.
 pub fn Collection.push(edit self, vector: Vector) fails WrongSize | WrongFormat {
   claim fails == (vector.size != @dimensions or vector.format != @format)
+  claim if fails WrongSize { expected, found } {
+    expected == @dimensions and found == vector.size and found != expected
+  }
+
+  claim if fails WrongFormat { expected, found } {
+    expected == @format and found == vector.format and found != expected
+  }
+
   claim if succeeds { @size == old @size + 1 } else { identical(self, old self) }
   claim @format == old @format and @dimensions == old @dimensions
   claim if succeeds { @packed_at(old @size) == vector.packed }
@@ -83,6 +91,10 @@ spec fn Collection.are_scores(self, scores: [F64], query: Vector) -> Bool {
 // takes no longer than an fp4 one. A large collection is scored on every core.
 pub fn Collection.scores(self, query: Vector) -> List<F64> fails WrongSize {
   claim fails == (query.size != @dimensions)
+  claim if fails problem {
+    problem == WrongSize { expected: @dimensions, found: query.size }
+  }
+
   claim if succeeds { @are_scores(result, query) }
 
   query.check_size(@dimensions)
@@ -113,6 +125,10 @@ pub proof fn a_score_is_the_dot_product(
 // equal scores, the one that was pushed first.
 pub fn Collection.best(self, query: Vector, count: Size) -> List<Hit> fails WrongSize {
   claim fails == (query.size != @dimensions)
+  claim if fails problem {
+    problem == WrongSize { expected: @dimensions, found: query.size }
+  }
+
   claim if succeeds and ranking.has_no_nan(@scores(query)) {
     ranking.is_ranking(result, @scores(query), count)
   }

@@ -137,6 +137,7 @@ test "scores stay in order across batches" {
 }
 
 expect Collection.new(2, :fp4).scores(pack([1.0], :fp4)) fails WrongSize { expected: 2, found: 1 }
+expect Collection.new(2, :fp4).best(pack([1.0], :fp4), 0) fails WrongSize { expected: 2, found: 1 }
 
 test "the best vectors are the first of those that score highest" {
   hits = several_batches().best(pack([2.0], :fp6), 2)

@@ -246,6 +246,7 @@ spec fn exact_dot(left: Vector, right: Vector, count: Int) -> Int {
 // one. The formats may differ.
 pub fn Vector.dot(self, other: Vector) -> F64 fails WrongSize {
   claim fails == (other.size != @size)
+  claim if fails problem { problem == WrongSize { expected: @size, found: other.size } }
   claim if succeeds { identical(result, to_double(exact_dot(self, other, @size))) }
 
   other.check_size(@size)

@@ -127,3 +127,14 @@ test "any bytes repack and score exactly" (bytes: [u8; 66], format: Format) {
   expect pack(values, format).decode() == values
   expect vector.dot(vector) == model.dot(values, values)
 }
+
+test "each failure's message says what was wrong" {
+  wrong_size = WrongSize { expected: 2, found: 1 }
+  wrong_format = WrongFormat { expected: :fp4, found: :fp8 }
+  expect "{wrong_size}" == "expected a vector of size 2, but its size is 1"
+  expect "{wrong_format}" == "expected a vector in fp4, but it's in fp8"
+  expect "{BadValue.not_finite(3)}" == "value 3 isn't a finite number"
+  expect "{BadValue.too_large(4)}" == "value 4 is too large for any shared exponent"
+  expect "{BadBytes.wrong_length(17)}" == "a vector of this size and format takes 17 bytes"
+  expect "{BadBytes.nonzero_padding}" == "the last block has values past the end of the vector"
+}
