@@ -75,7 +75,7 @@ These are nanoseconds a vector, for two million vectors of 768 values on a Xeon 
 
 **Scoring**
 - `dot` adds up the exact products of the stored values, and converts that total to a double once. It first shortens the total, which never changes the double that's nearest. The proof stops at the last two operations: that converting an i128 gives the nearest double, and that scaling it by a power of two is exact, are only tested.
-- A Collection keeps each vector that was pushed at its own index, and `get` returns it.
+- A Collection starts empty, with the dimensions and format that it was given. It keeps each vector that was pushed at its own index, and `get` returns it.
 - Each of a Collection's scores is either just what `dot` returns, or a sum in doubles of the same terms, one for each block. It's only the second if the terms' magnitudes add up to under 2^53 times the smallest power of two that scales a nonzero term. The proof stops there. That a double holds each term exactly, and that no such sum rounds, are facts of IEEE 754. They're only tested, by a `tested claim` and by vectors that cancel at that limit.
 - `best` returns as many hits as were asked for, or every vector if there are fewer, in order, with ties going to the earlier one. It repeats none, and leaves out none that's better. The proof supposes that no score is NaN, which is only tested.
 - `dot`, `scores` and `best` fail exactly when the sizes differ. `push` fails exactly when the size or the format is wrong, and then changes nothing. Each failure holds what was expected and what was found.
@@ -88,6 +88,6 @@ Most of these are compared with a slow model that uses integers of any size (cor
 - Repacking what `pack` made gives the same bytes, and not just the same values.
 - No decoded value or score is -0.0.
 - The failures' messages say what was wrong.
-- The optimized build passes the same tests. With AVX-512 and without, it packs as a development build does, scores as `dot` does, and copes with a million vectors and with ten million values (test/optimized.sh).
+- The optimized build passes the same tests. With AVX-512 and without, it packs as a development build does, scores as `dot` does, and copes with a million vectors, ten million values and several queries at once (test/optimized.sh).
 
 Indexes and sums that aren't proved to be in range are checked at run time. The wrapping sums in core/digits.stet and core/products.stet aren't checked, and are proved to give the exact totals.

@@ -33,6 +33,8 @@ WrongFormat is Shown {
 }
 
 pub fn Collection.new(dimensions: Size, format: Format) -> Collection {
+  claim result.size == 0 and result.dimensions == dimensions and result.format == format
+
   Collection { format, dimensions, size: 0, groups: [] }
 }
 

@@ -2,6 +2,7 @@
 // test/optimized.sh builds and runs it.
 
 import codec
+import parallel
 import random
 import sha256 { sha256 }
 import tinyfloat { Collection, Format, Hit, pack }
@@ -24,7 +25,12 @@ fn long_vector() {
   values[0] = F64(1 << 30)
   vector = pack(values, :fp4)
   if vector.decode() != values { panic("a long vector changed") }
-  if vector.dot(vector) != F64((1 << 60) + 10_000_000) { panic("a long dot product is wrong") }
+  expected = F64((1 << 60) + 10_000_000)
+  if vector.dot(vector) != expected { panic("a long dot product is wrong") }
+
+  var collection = Collection.new(values.size, :fp4)
+  collection.push(vector)
+  if collection.scores(vector) != [expected] { panic("a long vector's score is wrong") }
 }
 
 // As the blocks' exponents spread out, the totals move from doubles to the wide accumulator.
@@ -51,9 +57,24 @@ fn varied_vectors(format: Format) -> List<u8> {
   packed
 }
 
+// A test runs a parallel loop in order, so this is where several cores share a collection.
+fn simultaneous_queries(format: Format) {
+  var rng = random.new(2)
+  vectors = List.filled_by(20_001, _ => pack(List.filled_by(40, _ => rng.normal()), format))
+  var collection = Collection.new(40, format)
+  for vector in vectors { collection.push(vector) }
+
+  queries = vectors[..3]
+  expected = queries.map(query => vectors.map(vector => query.dot(vector)))
+  if parallel.map(queries, query => collection.scores(query)) != expected {
+    panic("queries that ran together got wrong scores")
+  }
+}
+
 fn main() {
   for format in Format.all {
     many_vectors(format)
+    simultaneous_queries(format)
     Console.print(codec.hex(sha256(varied_vectors(format))))
   }
 
