@@ -61,7 +61,9 @@ These are nanoseconds a vector, for two million vectors of 768 values on a Xeon 
 | `scores`, on four, if every total needs the wide accumulator | 66 | 100 | 135 |
 
 ## What's proved, and where each proof stops
-`stet prove --list-claims` prints the claims. They're about calls that return, and their lemmas are in proofs/ and core/proofs/.
+`stet prove --list-claims` prints the claims. Their lemmas are in proofs/ and core/proofs/.
+
+Given enough memory, no input makes `pack`, `decode`, `exponents`, `dot`, `from_bytes`, `get`, `scores` or `best` panic. That's only tested for `push`, which checks its indexes and its count at run time.
 
 **Packing**
 - `pack` accepts exactly the values that its format can store, and a failure names the first that it can't, and why.
@@ -90,4 +92,4 @@ Most of these are compared with a slow model that uses integers of any size (cor
 - The failures' messages say what was wrong.
 - The optimized build passes the same tests. With AVX-512 and without, it packs as a development build does, scores as `dot` does, and copes with a million vectors, ten million values and several queries at once (test/optimized.sh).
 
-Indexes and sums that aren't proved to be in range are checked at run time. The wrapping sums in core/digits.stet and core/products.stet aren't checked, and are proved to give the exact totals.
+The wrapping sums in core/digits.stet and core/products.stet aren't checked at run time, and are proved to give the exact totals.

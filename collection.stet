@@ -66,6 +66,7 @@ pub fn Collection.push(edit self, vector: Vector) fails WrongSize | WrongFormat 
 
 // A copy of the vector at an index.
 pub fn Collection.get(self, index: Int) -> Vector? {
+  claim never panics
   claim (result is not none) == (0 <= index < @size)
   claim if result is some(vector) {
     vector.packed == @packed_at(index) and vector.size == @dimensions and vector.format == @format
@@ -92,6 +93,7 @@ spec fn Collection.are_scores(self, scores: [F64], query: Vector) -> Bool {
 // What `query.dot` gives for each vector, in order. The query can be in any format, and an fp8 one
 // takes no longer than an fp4 one. A large collection is scored on every core.
 pub fn Collection.scores(self, query: Vector) -> List<F64> fails WrongSize {
+  claim never panics
   claim fails == (query.size != @dimensions)
   claim if fails problem {
     problem == WrongSize { expected: @dimensions, found: query.size }
@@ -126,6 +128,7 @@ pub proof fn a_score_is_the_dot_product(
 // The `count` vectors that score highest, or all if there are fewer. The best comes first, and of
 // equal scores, the one that was pushed first.
 pub fn Collection.best(self, query: Vector, count: Size) -> List<Hit> fails WrongSize {
+  claim never panics
   claim fails == (query.size != @dimensions)
   claim if fails problem {
     problem == WrongSize { expected: @dimensions, found: query.size }
@@ -143,6 +146,7 @@ fn Collection.score_batch(self, query: [Block], start: Size, edit scores: [F64])
   require start % group_size == 0
   proved require start + scores.size <= @size, query.size == block_count(@dimensions)
 
+  claim never panics
   claim every i, score in scores { is_score(score, @terms_at(query, start + i)) }
 
   for at in 0..scores.size by group_size {

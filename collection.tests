@@ -144,6 +144,12 @@ test "the best vectors are the first of those that score highest" {
   expect hits == [Hit { index: 60, score: 60.0 }, Hit { index: 121, score: 60.0 }]
 }
 
+test "an empty collection has no scores and no hits" {
+  dimensions = each(0, 1, 33)
+  (collection, query) = (Collection.new(dimensions, :fp6), pack(List.filled(dimensions, 1.0), :fp8))
+  expect collection.scores(query) == [] and collection.best(query, each(0, 1)) == []
+}
+
 test "an unused lane is never a hit, though its zeros would beat a negative score" {
   collection = collection_of([pack([-1.0], :fp4)], 1, :fp4)
   expect collection.best(pack([1.0], :fp4), 1 << 50) == [Hit { index: 0, score: -1.0 }]

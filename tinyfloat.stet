@@ -109,6 +109,7 @@ fn block_count(size: Size) -> Size {
 // Gives each block the exponent with the least squared error, and stores each value as the nearest
 // that its block can hold. Magnitudes of up to 2e39 are accepted, so every finite F32 is.
 pub fn pack(values: [F64], format: Format) -> Vector fails BadValue {
+  claim never panics
   claim succeeds == every value in values { is_storable(value, format) }
   claim if fails problem { is_first_bad_value(problem, values, format) }
   claim if succeeds { result.size == values.size and result.format == format }
@@ -197,6 +198,7 @@ spec fn Vector.decodes_to(self, values: [F64]) -> Bool {
 
 // The stored values, exactly. Packing them again in this format, or a wider one, changes none.
 pub fn Vector.decode(self) -> List<F64> {
+  claim never panics
   claim @decodes_to(result)
 
   var values = List<F64>()
@@ -224,6 +226,7 @@ pub proof fn repacking_changes_nothing(vector: Vector, format: Format) {
 
 // The shared exponent of each block, from -127 to 128.
 pub fn Vector.exponents(self) -> List<Int> {
+  claim never panics
   claim result.size == block_count(@size)
   claim every number, exponent in result { exponent == @scale(number * block_size) - 127 }
 
@@ -245,6 +248,7 @@ spec fn exact_dot(left: Vector, right: Vector, count: Int) -> Int {
 // The exact dot product of the stored values, rounded to the nearest double, or of two, the even
 // one. The formats may differ.
 pub fn Vector.dot(self, other: Vector) -> F64 fails WrongSize {
+  claim never panics
   claim fails == (other.size != @size)
   claim if fails problem { problem == WrongSize { expected: @size, found: other.size } }
   claim if succeeds { identical(result, to_double(exact_dot(self, other, @size))) }
@@ -257,10 +261,12 @@ simd fn Vector.unrounded_dot(self, other: Vector) -> Accumulator {
   require other.size == @size
 
   claim result.value() == exact_dot(self, other, @size) by { terms_make_the_dot(self, other) }
+  claim result.is_within(block_count(@size))
 
   var total = Accumulator.new()
   for number in 0..block_count(@size) {
     invariant total.value() == exact_total(@terms_with(other), number)
+    invariant total.is_within(number)
 
     left = @block(number)
     right = other.block(number)
@@ -282,6 +288,7 @@ pub fn Vector.bytes(self) -> [u8] { @packed }
 
 // Reads what `bytes` returned. There's no checksum, so a flipped bit usually gives other values.
 pub fn Vector.from_bytes(bytes: [u8], size: Size, format: Format) -> Vector fails BadBytes {
+  claim never panics
   claim if bytes.size != byte_size(size, format) {
     fails :wrong_length(byte_size(size, format))
   } else if has_zero_padding(bytes, size, format) {

@@ -12,6 +12,12 @@ import ./element { unit_exponent }
 const limb_bits = 32
 const limb_count = 16
 
+// The most that one term adds to a limb, which is an i32 shifted by under 32 bits.
+const largest_term = 1 << 62
+
+// No list is longer than this.
+const max_terms = 1 << 56
+
 // The total's lowest bit is the product of two units under the smallest scale.
 const lowest_exponent = 2 * (unit_exponent - scale_bias)
 
@@ -20,6 +26,11 @@ pub type Accumulator { limbs: Limbs }
 
 // The total, as a multiple of its lowest bit.
 pub spec fn Accumulator.value(self) -> Int { value_of(@limbs, limb_count) }
+
+// No limb holds more than this many terms could have put there.
+pub spec fn Accumulator.is_within(self, terms: Int) -> Bool {
+  every limb in @limbs { -terms * largest_term <= limb <= terms * largest_term }
+}
 
 // What the first `count` limbs are worth.
 spec fn value_of(limbs: Limbs, count: Int) -> Int {
@@ -38,14 +49,18 @@ proof fn one_limb_changed(before: Limbs, after: Limbs, at: Int, count: Int) {
 }
 
 pub fn Accumulator.new() -> Accumulator {
-  claim result.value() == 0
+  claim result.value() == 0 and result.is_within(0)
 
   Accumulator { limbs: [0; limb_count] }
 }
 
 // Adds a sum of products of units, from two blocks that have these scales.
 pub fn Accumulator.add(edit self, sum: i32, left_scale: u8, right_scale: u8) {
+  proved require @is_within(max_terms)
+
+  claim never panics
   claim @value() == (old self).value() + sum * (1 << (left_scale + right_scale))
+  claim every i, limb in @limbs { -largest_term <= limb - (old @limbs)[i] <= largest_term }
 
   shift = Int(left_scale) + Int(right_scale)
   @limbs[shift / limb_bits] += Int(sum) * (1 << (shift % limb_bits))
@@ -109,6 +124,9 @@ pub proof fn shortening_keeps_the_nearest(total: Int, significand: Int, exponent
 
 // The nearest double to the total, or of two, the even one. Every total is well inside their range.
 pub fn Accumulator.rounded(self) -> F64 {
+  proved require @is_within(max_terms)
+
+  claim never panics
   claim identical(result, to_double(@value()))
 
   // After the carries, the total is `top` followed by the digits, in two's complement.
@@ -116,6 +134,7 @@ pub fn Accumulator.rounded(self) -> F64 {
   for i, limb in @limbs {
     // The digits so far and the carry are worth what their limbs were.
     invariant value_of(@limbs, i) == top * (1 << (limb_bits * i)) + digits_value(digits, i)
+    invariant -(1 << 96) <= top <= 1 << 96
 
     spec (before, carry) = (digits, top)
     digits[i] = u32.wrap(top + limb)
