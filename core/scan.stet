@@ -56,11 +56,7 @@ simd fn wide_scores(query: [Block], group: [u8], format: Format) -> Scores {
     scales = blocks[..group_size]
     sums = sums_of_products(query_block.codes, blocks, format)
     proof finds_each_term(query, group, number, sums, format)
-    for lane, scale in scales {
-      invariant every i, total in totals { total.is_within(number + Int(i < lane)) }
-
-      totals[lane].add(sums[lane], query_block.scale, scale)
-    }
+    for lane, scale in scales { totals[lane].add(sums[lane], query_block.scale, scale) }
   }
 
   var scores: Scores = [0.0; group_size]

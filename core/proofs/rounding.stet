@@ -59,6 +59,8 @@ proof fn long_total_rounds_alike(total: Int, dropped: Int, significand: Int, exp
   quarter = 1 << (exponent - 2)
   same_side(total, dropped, (2 * significand - 1) * quarter)
   same_side(total, dropped, (2 * significand + 1) * quarter)
+
+  // The ends of the range that has this step, for either sign.
   same_side(total, dropped, (1 << 53) * quarter)
   same_side(total, dropped, -(1 << 53) * quarter)
   same_side(total, dropped, (1 << 54) * quarter)
