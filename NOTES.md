@@ -5,6 +5,7 @@
 - **How small is a block?** It has 32 values, and its exponent takes a byte.
 - **Rounded to what?** A dot product is rounded to the nearest double, and a tie to the even one.
 - **Must every score pass through the wide accumulator?** `dot` always uses it. A Collection keeps its totals in doubles when it can tell that no addition rounded, which gives the same answers about three times as fast.
+- **Should one query use every core inside a server?** It uses one there, and README.md shows how a caller gets more. The package could use `cores.map` itself, but each user would then have to trust it with all of their program's rights.
 
 ## Rules that must always hold
 1. A score is the exact dot product of the stored values, rounded just once.
@@ -19,5 +20,7 @@
 - Zero has no sign: -0.0 decodes as 0.0, and no score is -0.0. A block of zeros has the exponent -127.
 - Magnitudes of 2^-133 or less are stored as zero in every format, and aren't refused.
 - `from_bytes` refuses any bit that's set in the padding, even the sign of a zero.
+- The largest F32s round up to 2^128, which a double holds but an F32 doesn't.
+- `==` compares vectors' sizes, formats and bytes. So one from `from_bytes` may have the same values as another and not equal it.
 - A vector may be empty, and then its dot product is 0.
 - Of equal scores, `best` puts the vector that was pushed first ahead.

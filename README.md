@@ -31,7 +31,7 @@ demo/main.stet compares a search in each format with one in doubles. Build it wi
 | `vector.dot(other)` | Returns the dot product. The formats may differ, but the sizes may not. |
 | `vector.bytes()`, `Vector.from_bytes(bytes, size, format)` | Save a vector and read it back. It takes `byte_size(size, format)` bytes, with no header or checksum. |
 | `Collection.new(dimensions, format)`, `push(vector)`, `get(index)` | Hold many vectors of one size and format. Memory is taken 32 vectors at a time. |
-| `collection.scores(query)` | Returns what `dot` would for each vector, but several times faster, and on every core. |
+| `collection.scores(query)` | Returns what `dot` would for each vector, but several times faster. Speed, below, says when it uses every core. |
 | `collection.best(query, count)` | Returns the highest scores, with their indexes. |
 
 Pack a query as `:fp8` whatever the collection's format, since that takes no longer to score.
@@ -59,6 +59,8 @@ These are nanoseconds a vector, for two million vectors of 768 values on a Xeon 
 | `scores`, on one core | 60 | 110 | 165 |
 | `scores`, on four | 23 | 38 | 53 |
 | `scores`, on four, if every total needs the wide accumulator | 66 | 100 | 135 |
+
+`scores` and `best` use every idle core, but **only one in a server's request,** a worker or `tasks.isolated`, where Stet runs a parallel loop in order. To use more there, divide the vectors among several Collections, call `cores.map(parts, part => part.best(query, count))` and merge the hits.
 
 ## What's proved, and where each proof stops
 `stet prove --list-claims` prints the claims. Their lemmas are in proofs/ and core/proofs/.

@@ -91,7 +91,8 @@ spec fn Collection.are_scores(self, scores: [F64], query: Vector) -> Bool {
 }
 
 // What `query.dot` gives for each vector, in order. The query can be in any format, and an fp8 one
-// takes no longer than an fp4 one. A large collection is scored on every core.
+// takes no longer than an fp4 one. A large collection is scored on every idle core, but on only
+// one in a server's request, a worker or `tasks.isolated`.
 pub fn Collection.scores(self, query: Vector) -> List<F64> fails WrongSize {
   claim never panics
   claim fails == (query.size != @dimensions)
