@@ -54,14 +54,37 @@ pub fn Collection.push(edit self, vector: Vector) fails WrongSize | WrongFormat 
   claim if succeeds { @packed_at(old @size) == vector.packed }
   claim every index in 0..old @size { @packed_at(index) == (old self).packed_at(index) }
 
+  @check_fits(vector)
+  if @size % group_size == 0 { @groups.grow_by(@bytes_per_group(), 0) }
+  write_vector(edit @groups, @size, vector.packed)
+  @size += 1
+}
+
+fn Collection.check_fits(self, vector: Vector) fails WrongSize | WrongFormat {
   vector.check_size(@dimensions)
   if vector.format != @format { fail WrongFormat { expected: @format, found: vector.format } }
+}
 
-  bytes_per_group = @bytes_per_group()
-  lane = @size % group_size
-  if lane == 0 { @groups.grow_by(bytes_per_group, 0) }
-  write_lane(edit @groups.chunk(@size / group_size, bytes_per_group), lane, vector.packed)
-  @size += 1
+// Replaces the vector at an index.
+fn Collection.overwrite(edit self, index: Size, vector: Vector) fails WrongSize | WrongFormat {
+  require index < @size
+
+  @check_fits(vector)
+  write_vector(edit @groups, index, vector.packed)
+}
+
+// Removes the vector at an index, and moves the last one into its place.
+fn Collection.swap_remove(edit self, index: Size) {
+  require index < @size
+
+  last = @size - 1
+  moved = read_lane(@group(last / group_size), last % group_size)
+  write_vector(edit @groups, index, moved)
+
+  // An unused lane is still scored, and what it held could send its group to the wide accumulator.
+  write_vector(edit @groups, last, List.filled(moved.size, 0))
+  @groups.truncate(last.ceil_div(group_size) * (group_size * moved.size))
+  @size = last
 }
 
 // A copy of the vector at an index.

@@ -5,14 +5,14 @@
 
 pub module
 
-part collection, proofs/dot, proofs/repacking
+part catalog, collection, proofs/dot, proofs/repacking
 
 import ./core/accumulator { Accumulator, to_double }
 import ./core/block {
   Block, block_size, bytes_of_block, code_at, code_in, codes_of, packed_size, scale_bias, value_of,
 }
 import ./core/element
-import ./core/group { group_size, read_lane, vector_in, write_lane }
+import ./core/group { group_size, read_lane, vector_in, write_vector }
 import ./core/nearest { is_held, nearest_code, zero_stays_zero }
 import ./core/products { defined_sum, sum_of_products }
 import ./core/quantize {

@@ -46,6 +46,14 @@ pub fn write_lane(edit group: [u8], lane: Lane, bytes: [u8]) {
   for i, byte in bytes { group[i * group_size + lane] = byte }
 }
 
+// Writes the vector at an index in several groups.
+pub fn write_vector(edit groups: [u8], index: Size, bytes: [u8]) {
+  require (index / group_size + 1) * (group_size * bytes.size) <= groups.size
+
+  edit group = groups.chunk(index / group_size, group_size * bytes.size)
+  write_lane(edit group, index % group_size, bytes)
+}
+
 pub fn read_lane(group: [u8], lane: Lane) -> List<u8> {
   claim result == lane_of(group, lane)
 

@@ -1,0 +1,53 @@
+// Vectors under ids that the caller chooses, which can be replaced and removed.
+
+part of tinyfloat
+
+// Holds vectors of one size and format, each under its own id.
+//
+// An id's position in the set is its vector's index. A removal fills its gap with the last of each,
+// so a search never passes over a dead vector. That order depends on the catalog's past, and so no
+// answer may depend on it.
+pub type Catalog { held: Set<u64>, vectors: Collection }
+
+pub fn Catalog.new(dimensions: Size, format: Format) -> Catalog {
+  Catalog { held: Set(), vectors: Collection.new(dimensions, format) }
+}
+
+// How many vectors it holds.
+pub fn Catalog.size(self) -> Size { @vectors.size }
+
+// How many values each vector has.
+pub fn Catalog.dimensions(self) -> Size { @vectors.dimensions }
+
+pub fn Catalog.format(self) -> Format { @vectors.format }
+
+// The ids that it holds, from the lowest. Each call sorts them.
+pub fn Catalog.ids(self) -> List<u64> {
+  var ids = @held.keys()
+  ids.sort()
+  ids
+}
+
+// A copy of the vector under an id.
+pub fn Catalog.get(self, id: u64) -> Vector? { @vectors.get(try @held.position(id)) }
+
+// Keeps a copy of a vector under an id. Returns true if that replaced another.
+pub fn Catalog.put(edit self, id: u64, vector: Vector) -> ignorable Bool
+    fails WrongSize | WrongFormat {
+  if @held.position(id) is some(index) {
+    @vectors.overwrite(index, vector)
+    return true
+  }
+
+  @vectors.push(vector)  // This comes first, so that a refused vector leaves no id behind.
+  @held.add(id)
+  false
+}
+
+// Returns true if the id was held. The vector's room is kept for a later one.
+pub fn Catalog.remove(edit self, id: u64) -> ignorable Bool {
+  index = @held.position(id) else return false
+  @vectors.swap_remove(index)
+  @held.swap_remove(id)
+  true
+}
