@@ -9,6 +9,8 @@ part of tinyfloat
 // answer may depend on it.
 pub type Catalog { held: Set<u64>, vectors: Collection }
 
+pub data CatalogHit { id: u64, score: F64 }
+
 pub fn Catalog.new(dimensions: Size, format: Format) -> Catalog {
   Catalog { held: Set(), vectors: Collection.new(dimensions, format) }
 }
@@ -50,4 +52,16 @@ pub fn Catalog.remove(edit self, id: u64) -> ignorable Bool {
   @vectors.swap_remove(index)
   @held.swap_remove(id)
   true
+}
+
+// The `count` vectors that score highest, or all if there are fewer. The best comes first, and of
+// equal scores, the one with the lower id. A score is what `query.dot` gives, and the query can be
+// in any format. It uses the cores that `Collection.scores` would.
+pub fn Catalog.best(self, query: Vector, count: Size) -> List<CatalogHit> fails WrongSize {
+  best_hits(@vectors.scores(query), count, index => @held.key_at(index))
+}
+
+fn best_hits(scores: [F64], count: Size, id_at: pure fn(Size) -> u64) -> List<CatalogHit> {
+  hits = ranking.highest(scores, count, id_at)
+  hits.map(hit => CatalogHit { id: id_at(hit.index), score: hit.score })
 }

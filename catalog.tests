@@ -107,3 +107,52 @@ test "a catalog holds what a plain list would" (
     expect catalog.get(id) == entries.first_where(entry => entry.0 == id).map(entry => entry.1)
   }
 }
+
+fn small_query() -> Vector { pack([1.0, 2.0, 0.25], :fp8) }
+
+// Each hit's id and score.
+fn pairs(hits: [CatalogHit]) -> List<(u64, F64)> { hits.map(hit => (hit.id, hit.score)) }
+
+fn expect_small_answers(catalog: Catalog) {
+  query = small_query()
+  expect pairs(catalog.best(query, 10)) == [(0, 3.0), (5, 3.0), (max_id, 3.0), (70, -1.0)]
+  expect pairs(catalog.best(query, 2)) == [(0, 3.0), (5, 3.0)]
+  expect catalog.best(query, 0) == []
+}
+
+test "the highest score comes first, and then the lowest id" {
+  expect_small_answers(small_catalog())
+}
+
+test "a search sees each change" {
+  var catalog = small_catalog()
+  catalog.put(70, pack([4.0, 0.0, 0.0], :fp4))
+  catalog.remove(5)
+  expect pairs(catalog.best(small_query(), 10)) == [(70, 4.0), (0, 3.0), (max_id, 3.0)]
+  catalog.put(5, pack([2.0, 1.0, -4.0], :fp4))
+  expect pairs(catalog.best(small_query(), 3)) == [(70, 4.0), (0, 3.0), (5, 3.0)]
+}
+
+test "a query of the wrong size is refused, even with nothing to score" {
+  catalog = catalog_of(small_entries().first_items(each(0, 4)), 3, :fp4)
+  (query, count) = (pack([1.0, 2.0], :fp8), each(0, 10))
+  expect catalog.best(query, count) fails WrongSize { expected: 3, found: 2 }
+}
+
+// Every entry's id and score, from the best.
+fn ranked(entries: [(u64, Vector)], query: Vector) -> List<(u64, F64)> {
+  entries.map(((id, vector)) => (id, query.dot(vector))).sorted_by(((id, score)) => (-score, id))
+}
+
+test "a search ranks the survivors by dot" (
+  seed: u32,
+  changes: u8,
+  spread: u8,
+  formats: (Format, Format),
+  count: Size,
+) {
+  (catalog, entries) = with_a_past(seed, changes, spread, formats.0)
+  var rng = random.new(~seed)
+  query = pack(model.awkward_values(edit rng, catalog.dimensions(), spread), formats.1)
+  expect pairs(catalog.best(query, count)) == ranked(entries, query).first_items(count)
+}

@@ -159,10 +159,10 @@ pub fn Collection.best(self, query: Vector, count: Size) -> List<Hit> fails Wron
   }
 
   claim if succeeds and ranking.has_no_nan(@scores(query)) {
-    ranking.is_ranking(result, @scores(query), count)
+    ranking.is_ranking(result, @scores(query), count, index => u64(index))
   }
 
-  ranking.highest(@scores(query), count)
+  ranking.highest(@scores(query), count, index => u64(index))
 }
 
 // Scores the vectors from index `start` on, until `scores` is full.

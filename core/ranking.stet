@@ -4,14 +4,21 @@ part proofs/kept_hits
 
 pub data Hit { index: Size, score: F64 }
 
-spec fn comes_before(first: Int, second: Int, scores: [F64]) -> Bool {
+spec fn comes_before(first: Int, second: Int, scores: [F64], id_at: fn(Size) -> u64) -> Bool {
   require 0 <= first < scores.size, 0 <= second < scores.size
 
-  scores[first] > scores[second] or (scores[first] == scores[second] and first < second)
+  scores[first] > scores[second]
+    or (scores[first] == scores[second] and id_at(first) < id_at(second))
 }
 
 // The hits are the best `count` of the first `seen` scores, in any order.
-spec fn are_best(hits: [Hit], scores: [F64], seen: Int, count: Int) -> Bool {
+spec fn are_best(
+  hits: [Hit],
+  scores: [F64],
+  seen: Int,
+  count: Int,
+  id_at: fn(Size) -> u64,
+) -> Bool {
   require 0 <= seen <= scores.size
 
   hits.size == min(count, seen)
@@ -20,7 +27,7 @@ spec fn are_best(hits: [Hit], scores: [F64], seen: Int, count: Int) -> Bool {
       times_in(hits, index) == 1
         or (times_in(hits, index) == 0
           and seen > count
-          and every hit in hits { comes_before(hit.index, index, scores) })
+          and every hit in hits { comes_before(hit.index, index, scores, id_at) })
     }
 }
 
@@ -30,40 +37,45 @@ pub spec fn has_no_nan(scores: [F64]) -> Bool {
   every score in scores { not score.is_nan() }
 }
 
-pub spec fn is_ranking(hits: [Hit], scores: [F64], count: Int) -> Bool {
-  are_best(hits, scores, scores.size, count)
-    and every i in 1..hits.size { comes_before(hits[i - 1].index, hits[i].index, scores) }
+pub spec fn is_ranking(hits: [Hit], scores: [F64], count: Int, id_at: fn(Size) -> u64) -> Bool {
+  are_best(hits, scores, scores.size, count, id_at) and every i in 1..hits.size {
+    comes_before(hits[i - 1].index, hits[i].index, scores, id_at)
+  }
 }
 
-// The `count` highest scores, from the highest. Of equal scores, the earlier comes first.
-pub fn highest(scores: [F64], count: Size) -> List<Hit> {
-  claim if has_no_nan(scores) { is_ranking(result, scores, count) }
+// The `count` highest scores, from the highest. Each index has a different id, and of equal scores,
+// the one with the lower id comes first.
+pub fn highest(scores: [F64], count: Size, id_at: pure fn(Size) -> u64) -> List<Hit> {
+  claim if has_no_nan(scores) { is_ranking(result, scores, count, id_at) }
 
   var kept = Heap<Hit>()
   for index, score in scores {
     invariant if has_no_nan(scores) {
-      are_best(kept.items(), scores, index, count) and is_heap(kept.items(), is_worse)
+      are_best(kept.items(), scores, index, count, id_at)
+        and is_heap(kept.items(), (a, b) => is_worse(a, b, id_at))
     }
 
     spec (before, next) = (kept.items(), Hit { index, score })
-    proof if has_no_nan(scores) { heap_is_in_order(before, next) }
+    proof if has_no_nan(scores) { heap_is_in_order(before, next, id_at) }
     if kept.size < count {
-      kept.push(Hit { index, score }, is_worse)
-      proof if has_no_nan(scores) { adds_a_hit(before, kept.items(), next, scores, count) }
-    } else if kept.peek() is some(worst) and score > worst.score {
-      kept.replace_first(Hit { index, score }, is_worse)
-      proof if has_no_nan(scores) { replaces_a_hit(before, kept.items(), next, scores, count) }
+      kept.push(Hit { index, score }, (a, b) => is_worse(a, b, id_at))
+      proof if has_no_nan(scores) { adds_a_hit(before, kept.items(), next, scores, count, id_at) }
+    } else if kept.peek() is some(worst) and is_worse(worst, Hit { index, score }, id_at) {
+      kept.replace_first(Hit { index, score }, (a, b) => is_worse(a, b, id_at))
+      proof if has_no_nan(scores) {
+        replaces_a_hit(before, kept.items(), next, scores, count, id_at)
+      }
     }
 
-    proof if has_no_nan(scores) { skips_a_hit(before, next, scores, count) }
+    proof if has_no_nan(scores) { skips_a_hit(before, next, scores, count, id_at) }
   }
 
   var hits = kept.into_list()
-  hits.sort_with((a, b) => is_worse(b, a))
+  hits.sort_with((a, b) => is_worse(b, a, id_at))
 
   hits
 }
 
-fn is_worse(a: Hit, b: Hit) -> Bool {
-  a.score < b.score or (a.score == b.score and a.index > b.index)
+fn is_worse(a: Hit, b: Hit, id_at: pure fn(Size) -> u64) -> Bool {
+  a.score < b.score or (a.score == b.score and id_at(a.index) > id_at(b.index))
 }
