@@ -61,6 +61,23 @@ pub fn Catalog.best(self, query: Vector, count: Size) -> List<CatalogHit> fails 
   best_hits(@vectors.scores(query), count, index => @held.key_at(index))
 }
 
+// Like `best`, but of just the vectors under these ids, which can be in any order. A repeated id
+// counts once, and one that isn't held is ignored.
+pub fn Catalog.best_among(self, query: Vector, ids: [u64], count: Size) -> List<CatalogHit>
+    fails WrongSize {
+  query.check_size(@dimensions())
+  indexes = @indexes_of(ids)
+  best_hits(@vectors.scores_at(query, indexes), count, i => @held.key_at(indexes[i]))
+}
+
+// The index of each id that's held, from the lowest index and with no repeats.
+fn Catalog.indexes_of(self, ids: [u64]) -> List<Size> {
+  var indexes = ids.filter_map(id => Size(try @held.position(id)))
+  indexes.sort()
+  indexes.dedup()
+  indexes
+}
+
 fn best_hits(scores: [F64], count: Size, id_at: pure fn(Size) -> u64) -> List<CatalogHit> {
   hits = ranking.highest(scores, count, id_at)
   hits.map(hit => CatalogHit { id: id_at(hit.index), score: hit.score })

@@ -137,6 +137,8 @@ test "a query of the wrong size is refused, even with nothing to score" {
   catalog = catalog_of(small_entries().first_items(each(0, 4)), 3, :fp4)
   (query, count) = (pack([1.0, 2.0], :fp8), each(0, 10))
   expect catalog.best(query, count) fails WrongSize { expected: 3, found: 2 }
+  expect catalog.best_among(query, [], count) fails WrongSize { expected: 3, found: 2 }
+  expect catalog.best_among(query, [5], count) fails WrongSize { expected: 3, found: 2 }
 }
 
 // Every entry's id and score, from the best.
@@ -144,7 +146,7 @@ fn ranked(entries: [(u64, Vector)], query: Vector) -> List<(u64, F64)> {
   entries.map(((id, vector)) => (id, query.dot(vector))).sorted_by(((id, score)) => (-score, id))
 }
 
-test "a search ranks the survivors by dot" (
+test "each search ranks the survivors by dot" (
   seed: u32,
   changes: u8,
   spread: u8,
@@ -155,4 +157,52 @@ test "a search ranks the survivors by dot" (
   var rng = random.new(~seed)
   query = pack(model.awkward_values(edit rng, catalog.dimensions(), spread), formats.1)
   expect pairs(catalog.best(query, count)) == ranked(entries, query).first_items(count)
+
+  ids = List.filled_by(rng.below(100), _ => some_ids[rng.below(some_ids.size)])
+  listed = entries.filter(entry => ids.has(entry.0))
+  expect pairs(catalog.best_among(query, ids, count)) == ranked(listed, query).first_items(count)
+}
+
+test "a search among ids counts a repeat once, and ignores one that isn't held" {
+  (catalog, query) = (small_catalog(), small_query())
+  ids: List<u64> = [70, max_id, 9, 70, 5]
+  expect pairs(catalog.best_among(query, ids, 10)) == [(5, 3.0), (max_id, 3.0), (70, -1.0)]
+  expect pairs(catalog.best_among(query, ids, 1)) == [(5, 3.0)]
+  expect catalog.best_among(query, [9], 10) == [] and catalog.best_among(query, [], 10) == []
+}
+
+fn all_ones() -> Vector { pack(List.filled(96, 1.0), :fp8) }
+
+// Id 33 needs the wide accumulator, and the removals move it to another group.
+fn with_cancelling_terms() -> Catalog {
+  ones = pack(all_ones().decode(), :fp4)
+  var catalog = catalog_of(List.filled_by(40, i => (u64(i + 1), ones)), 96, :fp4)
+  var values = List.filled(96, 0.0)
+  (values[0], values[32], values[64]) = (F64(1).ldexp(100), 1.0, F64(-1).ldexp(100))
+  catalog.put(33, pack(values, :fp4))
+  for id in 1..=32 { catalog.remove(u64(id)) }
+  for id in 35..=39 { catalog.remove(u64(id)) }
+  catalog
+}
+
+fn expect_terms_cancel(catalog: Catalog) {
+  expect pairs(catalog.best(all_ones(), 10)) == [(34, 96.0), (40, 96.0), (33, 1.0)]
+  expect pairs(catalog.best_among(all_ones(), [33], 10)) == [(33, 1.0)]
+}
+
+test "a vector that was replaced and then moved is scored exactly" {
+  expect_terms_cancel(with_cancelling_terms())
+}
+
+test "a search among ids keeps each score with its id across batches" {
+  cycle = List.filled_by(61, i => pack([F64(i - 30)], :fp8))
+  catalog = catalog_of(List.filled_by(batch_size + 70, i => (u64(i), cycle[i % 61])), 1, :fp8)
+
+  // Leaving out the first few makes the second batch start inside a group.
+  ids = catalog.ids()[5..].reversed()
+  hits = catalog.best_among(pack([3.0], :fp4), ids, catalog.size())
+  expect hits.size == ids.size
+  for hit in hits {
+    expect hit.id >= 5 and hit.score == F64(3 * (Int(hit.id % 61) - 30))
+  }
 }

@@ -180,6 +180,33 @@ fn Collection.score_batch(self, query: [Block], start: Size, edit scores: [F64])
   }
 }
 
+// The scores of the vectors at some indexes. Scoring a whole group costs about as much as reading
+// one vector out of it, so this scores each group that they touch, and just once if they're sorted.
+fn Collection.scores_at(self, query: Vector, indexes: [Size]) -> List<F64> {
+  require query.size == @dimensions
+
+  blocks = query.blocks()
+  var scores = List.filled(indexes.size, 0.0)
+  scores.parallel_chunks(batch_size, (start, edit batch) => {
+    @score_indexes(blocks, indexes[start..start + batch.size], edit batch)
+  })
+
+  scores
+}
+
+fn Collection.score_indexes(self, query: [Block], indexes: [Size], edit scores: [F64]) {
+  require scores.size == indexes.size
+
+  var lanes = [0.0; group_size]
+  for i, index in indexes {
+    if i == 0 or index / group_size != indexes[i - 1] / group_size {
+      lanes = score_group(query, @group(index / group_size), @format)
+    }
+
+    scores[i] = lanes[index % group_size]
+  }
+}
+
 fn Collection.group(self, number: Size) -> [u8] { @groups.chunk(number, @bytes_per_group()) }
 
 fn Collection.bytes_per_group(self) -> Size { group_size * byte_size(@dimensions, @format) }
