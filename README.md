@@ -49,6 +49,28 @@ Two exponents are tried for a block: the smallest that clips nothing, and the on
 
 A dot product looks up integer products in a table, and adds each block's sum to a fixed-point accumulator of over 512 bits. A Collection does the lookups for 32 vectors at once, and only uses the wide accumulator when a double might not hold a total exactly.
 
+## A saved catalog
+This is version 1 of the layout. Every number is unsigned and little-endian, and there are no gaps.
+
+| Offset | Bytes | What |
+|-:|-:|-|
+| 0 | 4 | `TFCT`, in ASCII |
+| 4 | 2 | The version, 1 |
+| 6 | 2 | The format's bits: 4, 6 or 8 |
+| 8 | 8 | The dimensions, which are the values in each vector: at most 2^56 |
+| 16 | 8 | The count of vectors |
+| 24 | | For each vector, its id in 8 bytes and then its blocks. Each id is higher than the one before. |
+| | 4 | The CRC-32 of all the bytes before it, as zlib's `crc32` gives it |
+
+A vector's blocks are what `vector.bytes()` returns. There's one for each 32 values, and the last is padded with elements whose bits are all zero. An element's bits, from the highest, are a sign, an exponent `ee` and a fraction `f`. Its magnitude is 0.f if `ee` is 0, and otherwise 1.f × 2^(ee − 1), and it's multiplied by 2 to its block's shared exponent. A block has:
+
+| Bytes | What |
+|-:|-|
+| 1 | The shared exponent plus 127 |
+| 16 | Each element's top four bits. Byte i has those of elements i and i + 16, starting from its low end. |
+| 8 | In fp6 and fp8, the next two bits. Byte i has those of elements i, i + 8, i + 16 and i + 24, starting from its low end. |
+| 8 | In fp8, the last two bits, in the same way |
+
 ## Speed
 These are nanoseconds a vector, for two million vectors of 768 values on a Xeon with AVX-512. AVX2 alone is not much slower. To time your own machine, run what `stet build bench/main.stet -o tmp/bench` makes, which needs 1.6 GB.
 

@@ -1,3 +1,4 @@
+import codec
 import random
 import ./core/model
 
@@ -51,6 +52,7 @@ test "a vector of another size or format leaves a catalog as it was" {
 
   expect catalog.get(70)?.decode() == [0.5, -1.5, 6.0]
   expect catalog.get(9) is none and catalog.ids() == [0, 5, 70, max_id]
+  expect catalog.to_bytes() == small_catalog().to_bytes()
 }
 
 test "a removed vector leaves nothing behind to be scored" {
@@ -205,4 +207,44 @@ test "a search among ids keeps each score with its id across batches" {
   for hit in hits {
     expect hit.id >= 5 and hit.score == F64(3 * (Int(hit.id % 61) - 30))
   }
+}
+
+// Another program wrote these, from the layout in README.md.
+fn sample_bytes() -> List<u8> {
+  fields = [
+    "54464354 0100 0400 0300000000000000 0200000000000000",
+    "4600000000000000 7f 010b0700000000000000000000000000",
+    "ffffffffffffffff 7f 04020e00000000000000000000000000",
+    "619ea0ec",
+  ]
+
+  codec.from_hex(fields.join("").replace(" ", "")) else panic("not hex")
+}
+
+test "a catalog is saved as its layout says" {
+  expect catalog_of(small_entries()[..2].reversed(), 3, :fp4).to_bytes() == sample_bytes()
+}
+
+test "the vectors that came and went leave no trace in the saved bytes" {
+  sixes = pack([6.0, 6.0, 6.0], :fp4)
+  var catalog = catalog_of(List.filled_by(100, id => (u64(id), sixes)), 3, :fp4)
+  for id in 0..100 {
+    if id is not (0 | 5 | 70) { catalog.remove(u64(id)) }
+  }
+
+  for (id, vector) in reverse small_entries() { catalog.put(id, vector) }
+  bytes = catalog.to_bytes()
+  expect bytes == small_catalog().to_bytes() and bytes.size <= 164
+}
+
+test "any catalog saves as a new one of its survivors does" (
+  seed: u32,
+  changes: u8,
+  spread: u8,
+  format: Format,
+) {
+  (catalog, entries) = with_a_past(seed, changes, spread, format)
+  bytes = catalog.to_bytes()
+  expect bytes == catalog_of(entries.reversed(), catalog.dimensions(), format).to_bytes()
+  expect bytes.size == 28 + entries.sum(entry => 8 + entry.1.bytes().size)
 }

@@ -78,7 +78,7 @@ fn Collection.swap_remove(edit self, index: Size) {
   require index < @size
 
   last = @size - 1
-  moved = read_lane(@group(last / group_size), last % group_size)
+  moved = @read_packed(last)
   write_vector(edit @groups, index, moved)
 
   // An unused lane is still scored, and what it held could send its group to the wide accumulator.
@@ -96,8 +96,13 @@ pub fn Collection.get(self, index: Int) -> Vector? {
   }
 
   if not (0 <= index < @size) { return none }
-  packed = read_lane(@group(index / group_size), index % group_size)
-  Vector { format: @format, size: @dimensions, packed }
+  Vector { format: @format, size: @dimensions, packed: @read_packed(index) }
+}
+
+fn Collection.read_packed(self, index: Size) -> List<u8> {
+  require index < @size
+
+  read_lane(@group(index / group_size), index % group_size)
 }
 
 spec fn Collection.terms_at(self, query: [Block], index: Int) -> [Term] {

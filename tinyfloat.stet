@@ -5,8 +5,9 @@
 
 pub module
 
-part catalog, collection, proofs/dot, proofs/repacking
+part catalog, collection, saving, proofs/dot, proofs/repacking
 
+import crc { crc32 }
 import ./core/accumulator { Accumulator, to_double }
 import ./core/block {
   Block, block_size, bytes_of_block, code_at, code_in, codes_of, packed_size, scale_bias, value_of,
