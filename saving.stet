@@ -52,3 +52,104 @@ fn Catalog.write_entries(self, edit entries: [u8]) {
     entry[id_size..].copy_from(@vectors.read_packed(index))
   }
 }
+
+// Why bytes aren't a saved catalog. A case holds the number or the id that's at fault.
+pub type BadCatalog =
+  | not_a_catalog
+  | unknown_version(u16)
+  | unknown_format(u16)
+  | too_many_dimensions(u64)
+  | cut_short
+  | runs_on
+  | wrong_checksum
+  | false_count(u64)
+  | repeated_id(u64)
+  | id_out_of_order(u64)
+  | nonzero_padding(u64)
+
+BadCatalog is Shown {
+  fn text(self) -> Text {
+    match self {
+      :not_a_catalog => "the bytes don't begin as a saved catalog does"
+      :unknown_version(version) => "the catalog's layout has an unknown version, {version}"
+      :unknown_format(bits) => "the catalog has an unknown format, of {bits} bits"
+      :too_many_dimensions(size) => "the catalog's vectors have an impossible size, {size}"
+      :cut_short => "the bytes end before the catalog does"
+      :runs_on => "the bytes go on past the end of the catalog"
+      :wrong_checksum => "the catalog is damaged: its checksum doesn't match"
+      :false_count(count) => "the catalog's count of vectors, {count}, doesn't match its length"
+      :repeated_id(id) => "the catalog repeats id {id}"
+      :id_out_of_order(id) => "the catalog has id {id} after a higher one"
+      :nonzero_padding(id) => "the vector under id {id} has values in its padding"
+    }
+  }
+}
+
+// Reads what `to_bytes` returned, and refuses any bytes that it couldn't have.
+pub fn Catalog.from_bytes(bytes: [u8]) -> Catalog fails BadCatalog {
+  // Every check comes before the catalog is built, since its first vector takes the room of 32.
+  header = checked_header(bytes)
+  entries = bytes[header_size..bytes.size - checksum_size]
+  header.check_entries(entries)
+  header.read_entries(entries)
+}
+
+// Reads the header, and checks that the length and the checksum agree with it.
+fn checked_header(bytes: [u8]) -> Header fails BadCatalog {
+  if not signature.bytes.starts_with(bytes.first_items(signature.size)) { fail :not_a_catalog }
+  if bytes.size < header_size + checksum_size { fail :cut_short }
+
+  version = bytes.load_le16(version_at)
+  if version != layout_version { fail :unknown_version(version) }
+  bits = bytes.load_le16(bits_at)
+  format = Format.all.first_where(each => each.bits == bits) else fail :unknown_format(bits)
+  stated_dimensions = bytes.load_le64(dimensions_at)
+  dimensions = Size.of(stated_dimensions) else fail :too_many_dimensions(stated_dimensions)
+  count = bytes.load_le64(count_at)
+
+  end = bytes.size - checksum_size
+  stated_end = header_size + i128(count) * entry_size(dimensions, format)
+  if bytes.load_le32(end) != crc32(0, bytes[..end]) {
+    if end < stated_end { fail :cut_short }
+    if end > stated_end { fail :runs_on }
+    fail :wrong_checksum
+  }
+
+  if end != stated_end { fail :false_count(count) }
+  Header { format, dimensions, count: Size(count) }
+}
+
+fn Header.check_entries(self, entries: [u8]) fails BadCatalog {
+  for place in 0..@count {
+    id = @id_at(entries, place)
+    if place > 0 {
+      previous = @id_at(entries, place - 1)
+      if id == previous { fail :repeated_id(id) }
+      if id < previous { fail :id_out_of_order(id) }
+    }
+
+    _ = Vector.from_bytes(@packed_at(entries, place), @dimensions, @format) catch _ {
+      fail :nonzero_padding(id)
+    }
+  }
+}
+
+fn Header.read_entries(self, entries: [u8]) -> Catalog {
+  var catalog = Catalog.new(@dimensions, @format)
+  for place in 0..@count {
+    vector = Vector { format: @format, size: @dimensions, packed: @packed_at(entries, place) }
+    _ = catalog.put(@id_at(entries, place), vector) catch _ {
+      panic("the vector has the catalog's size and format")
+    }
+  }
+
+  catalog
+}
+
+fn Header.id_at(self, entries: [u8], place: Size) -> u64 {
+  entries.chunk(place, entry_size(@dimensions, @format)).load_le64(0)
+}
+
+fn Header.packed_at(self, entries: [u8], place: Size) -> [u8] {
+  entries.chunk(place, entry_size(@dimensions, @format))[id_size..]
+}
