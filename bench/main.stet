@@ -1,7 +1,7 @@
 // Times the package on millions of vectors, and checks each of their scores against `dot`.
 
 import random
-import tinyfloat { Collection, Format, Vector, pack }
+import tinyfloat { Catalog, CatalogHit, Collection, Format, Vector, pack }
 
 const dimensions = 768
 const vector_count = 2_000_000
@@ -9,11 +9,12 @@ const vector_count = 2_000_000
 // The vectors repeat after this many. It's odd, so each of them comes to every lane of a group.
 const sample_count = 1001
 
-// Runs the work, and prints how long it took for each vector.
-fn timed<T: Owned, E>(label: Str, work: fn() -> T fails E) -> T fails E {
+// Runs the work, and prints how long it took for each of `count` vectors.
+fn timed<T: Owned, E>(label: Str, work: fn() -> T fails E, count: Size = vector_count) -> T
+    fails E {
   start = Clock.monotonic()
   answer = work()
-  nanoseconds = (Clock.monotonic() - start).micros() * 1000 / vector_count
+  nanoseconds = (Clock.monotonic() - start).micros() * 1000 / count
   Console.print("  {label.pad_end(30)} {"{nanoseconds}".pad_start(5)} ns a vector")
   answer
 }
@@ -24,6 +25,45 @@ fn time_scores(label: Str, collection: Collection, samples: [Vector], query: Vec
   if scores != List.filled_by(vector_count, index => expected[index % sample_count]) {
     panic("a collection's score differs from dot's")
   }
+}
+
+fn time_search_among(catalog: Catalog, ids: [u64], query: Vector) {
+  hits = timed(
+    "best 10 among {ids.size.with_commas()}",
+    () => catalog.best_among(query, ids, 10),
+    ids.size,
+  )
+  each = timed("get and dot of those", () => {
+    ids.filter_map(id => CatalogHit { id, score: query.dot(try catalog.get(id)) })
+  }, ids.size)
+
+  if hits != each.sorted_by(hit => (-hit.score, hit.id))[..10] {
+    panic("a catalog's hits differ from dot's")
+  }
+}
+
+// Each step takes the ids in another random order.
+fn time_catalog(samples: [Vector], query: Vector, format: Format) {
+  var rng = random.new(2), catalog = Catalog.new(dimensions, format)
+  var ids = List.filled_by(vector_count, i => u64(i) << 40)
+  for label in ["put, a new id", "put, replacing"] {
+    rng.shuffle(edit ids)
+    timed(label, () => {
+      for i, id in ids { catalog.put(id, samples[i % sample_count]) }
+    })
+  }
+
+  _ = timed("best 10 in a catalog", () => catalog.best(query, 10))
+  rng.shuffle(edit ids)
+  for count in [100, vector_count / 2] { time_search_among(catalog, ids[..count], query) }
+
+  bytes = timed("to_bytes", () => catalog.to_bytes())
+  catalog = timed("from_bytes", () => Catalog.from_bytes(bytes))
+  timed("remove", () => {
+    for id in ids { catalog.remove(id) }
+  })
+
+  if catalog.size() > 0 { panic("a vector wasn't removed") }
 }
 
 fn main() {
@@ -49,5 +89,7 @@ fn main() {
     if hits.map(hit => hit.index) != List.filled_by(10, i => i * sample_count) {
       panic("the best vectors aren't the query's own copies")
     }
+
+    time_catalog(samples, query, format)
   }
 }
