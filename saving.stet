@@ -43,10 +43,10 @@ fn Header.write(self, edit bytes: [u8]) {
 
 // This goes by index, and not by id, which would fetch a whole group from memory for each vector.
 fn Catalog.write_entries(self, edit entries: [u8]) {
-  ids = @ids()
+  sorted = Set.of(@ids())
   for index in 0..@size() {
     id = @held.key_at(index)
-    place = ids.partition_point(other => other < id)
+    place = sorted.position(id) else panic("sorting loses no id")
     edit entry = entries.chunk(place, entry_size(@dimensions(), @format()))
     entry.store_le64(0, id)
     entry[id_size..].copy_from(@vectors.read_packed(index))
