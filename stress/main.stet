@@ -5,7 +5,7 @@ import codec
 import parallel
 import random
 import sha256 { sha256 }
-import tinyfloat { Collection, Format, Hit, pack }
+import tinyfloat { Catalog, CatalogHit, Collection, Format, Hit, pack }
 
 fn many_vectors(format: Format) {
   hay = pack(List.filled(40, -1.0), format)
@@ -71,11 +71,47 @@ fn simultaneous_queries(format: Format) {
   }
 }
 
+// Puts a million vectors under ids in no order, and removes every other one. Returns the saved
+// bytes.
+fn changing_catalog(format: Format) -> List<u8> {
+  var rng = random.new(3)
+  vectors = List.filled_by(1001, _ => pack(List.filled_by(20, _ => rng.normal()), format))
+  ids = List.filled_by(1_000_000, i => u64(i) *% 0x9e37_79b9_7f4a_7c15)
+  var catalog = Catalog.new(20, format), survivors = Catalog.new(20, format)
+  for i, id in ids { catalog.put(id, vectors[i % vectors.size]) }
+  for i, id in ids {
+    if i % 2 == 0 { catalog.remove(id) } else { survivors.put(id, vectors[i % vectors.size]) }
+  }
+
+  bytes = catalog.to_bytes()
+  if bytes != survivors.to_bytes() { panic("a catalog's past shows in its bytes") }
+  loaded = Catalog.from_bytes(bytes)
+  if loaded.to_bytes() != bytes { panic("a loaded catalog saves other bytes") }
+
+  // The queries run together, and each one's list has every id that was ever put.
+  verdicts = parallel.map(vectors[..3], query => {
+    scores = vectors.map(vector => query.dot(vector))
+    var hits = List<CatalogHit>()
+    for i in 1..ids.size by 2 {
+      hits.push(CatalogHit { id: ids[i], score: scores[i % scores.size] })
+    }
+
+    hits.sort_by(hit => (-hit.score, hit.id))
+    catalog.best(query, 2000) == hits[..2000]
+      and loaded.best(query, 2000) == hits[..2000]
+      and catalog.best_among(query, ids, ids.size) == hits
+  })
+
+  if verdicts.has(false) { panic("wrong hits in a large catalog") }
+  bytes
+}
+
 fn main() {
   for format in Format.all {
     many_vectors(format)
     simultaneous_queries(format)
     Console.print(codec.hex(sha256(varied_vectors(format))))
+    Console.print(codec.hex(sha256(changing_catalog(format))))
   }
 
   long_vector()
