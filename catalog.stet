@@ -8,6 +8,7 @@ part of tinyfloat
 // so a search never passes over a dead vector. That order depends on the catalog's past, and so no
 // answer may depend on it.
 pub type Catalog { held: Set<u64>, vectors: Collection }
+  claim @held.size == @vectors.size
 
 pub data CatalogHit { id: u64, score: F64 }
 

@@ -69,6 +69,12 @@ fn Collection.check_fits(self, vector: Vector) fails WrongSize | WrongFormat {
 fn Collection.overwrite(edit self, index: Size, vector: Vector) fails WrongSize | WrongFormat {
   require index < @size
 
+  claim if fails { identical(self, old self) } else { @packed_at(index) == vector.packed }
+  claim @size == old @size and @format == old @format and @dimensions == old @dimensions
+  claim every other in 0..@size {
+    other == index or @packed_at(other) == (old self).packed_at(other)
+  }
+
   @check_fits(vector)
   write_vector(edit @groups, index, vector.packed)
 }
@@ -76,6 +82,11 @@ fn Collection.overwrite(edit self, index: Size, vector: Vector) fails WrongSize 
 // Removes the vector at an index, and moves the last one into its place.
 fn Collection.swap_remove(edit self, index: Size) {
   require index < @size
+
+  claim @size == old @size - 1 and @format == old @format and @dimensions == old @dimensions
+  claim every other in 0..@size {
+    @packed_at(other) == (old self).packed_at(if other == index { @size } else { other })
+  }
 
   last = @size - 1
   moved = @read_packed(last)
@@ -101,6 +112,8 @@ pub fn Collection.get(self, index: Int) -> Vector? {
 
 fn Collection.read_packed(self, index: Size) -> List<u8> {
   require index < @size
+
+  claim result == @packed_at(index)
 
   read_lane(@group(index / group_size), index % group_size)
 }

@@ -21,6 +21,40 @@ type Header { format: Format, dimensions: Size, count: Size }
 // An entry is an id and then its packed vector.
 fn entry_size(dimensions: Size, format: Format) -> Int { id_size + byte_size(dimensions, format) }
 
+spec fn Header.fits(self, entries: [u8]) -> Bool {
+  entries.size == @count * (8 + byte_size(@dimensions, @format))
+}
+
+spec fn Header.entry_in(self, entries: [u8], place: Int) -> [u8] {
+  require @fits(entries), 0 <= place < @count
+
+  claim result.size == 8 + byte_size(@dimensions, @format)
+
+  size = 8 + byte_size(@dimensions, @format)
+  entries[place * size..(place + 1) * size]
+}
+
+spec fn Header.id_in(self, entries: [u8], place: Int) -> u64 {
+  require @fits(entries), 0 <= place < @count
+
+  @entry_in(entries, place).load_le64(0)
+}
+
+spec fn Header.packed_in(self, entries: [u8], place: Int) -> [u8] {
+  require @fits(entries), 0 <= place < @count
+
+  @entry_in(entries, place)[8..]
+}
+
+// There are `count` entries, their ids rise, and no vector has a value in its padding.
+spec fn Header.are_valid(self, entries: [u8]) -> Bool {
+  @fits(entries)
+    and (every place in 1..@count { @id_in(entries, place - 1) < @id_in(entries, place) })
+    and every place in 0..@count {
+      has_zero_padding(@packed_in(entries, place), @dimensions, @format)
+    }
+}
+
 // The whole catalog, for `Catalog.from_bytes`. Catalogs that hold the same give the same bytes.
 pub fn Catalog.to_bytes(self) -> List<u8> {
   end = header_size + @size() * entry_size(@dimensions(), @format())
@@ -120,6 +154,10 @@ fn checked_header(bytes: [u8]) -> Header fails BadCatalog {
 }
 
 fn Header.check_entries(self, entries: [u8]) fails BadCatalog {
+  proved require @fits(entries)
+
+  claim succeeds == @are_valid(entries)
+
   for place in 0..@count {
     id = @id_at(entries, place)
     if place > 0 {
@@ -135,6 +173,8 @@ fn Header.check_entries(self, entries: [u8]) fails BadCatalog {
 }
 
 fn Header.read_entries(self, entries: [u8]) -> Catalog {
+  proved require @are_valid(entries)
+
   var catalog = Catalog.new(@dimensions, @format)
   for place in 0..@count {
     vector = Vector { format: @format, size: @dimensions, packed: @packed_at(entries, place) }
@@ -147,9 +187,17 @@ fn Header.read_entries(self, entries: [u8]) -> Catalog {
 }
 
 fn Header.id_at(self, entries: [u8], place: Size) -> u64 {
+  proved require @fits(entries), place < @count
+
+  claim result == @id_in(entries, place)
+
   entries.chunk(place, entry_size(@dimensions, @format)).load_le64(0)
 }
 
 fn Header.packed_at(self, entries: [u8], place: Size) -> [u8] {
+  proved require @fits(entries), place < @count
+
+  claim result == @packed_in(entries, place)
+
   entries.chunk(place, entry_size(@dimensions, @format))[id_size..]
 }

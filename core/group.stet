@@ -50,6 +50,13 @@ pub fn write_lane(edit group: [u8], lane: Lane, bytes: [u8]) {
 pub fn write_vector(edit groups: [u8], index: Size, bytes: [u8]) {
   require (index / group_size + 1) * (group_size * bytes.size) <= groups.size
 
+  claim every other: Size {
+    if (other / group_size + 1) * (group_size * bytes.size) <= groups.size {
+      vector_in(groups, other, bytes.size)
+        == if other == index { bytes } else { vector_in(old groups, other, bytes.size) }
+    }
+  }
+
   edit group = groups.chunk(index / group_size, group_size * bytes.size)
   write_lane(edit group, index % group_size, bytes)
 }

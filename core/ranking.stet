@@ -8,7 +8,7 @@ spec fn comes_before(first: Int, second: Int, scores: [F64], id_at: fn(Size) -> 
   require 0 <= first < scores.size, 0 <= second < scores.size
 
   scores[first] > scores[second]
-    or (scores[first] == scores[second] and id_at(first) < id_at(second))
+    or (scores[first] == scores[second] and first != second and id_at(first) <= id_at(second))
 }
 
 // The hits are the best `count` of the first `seen` scores, in any order.
@@ -37,15 +37,26 @@ pub spec fn has_no_nan(scores: [F64]) -> Bool {
   every score in scores { not score.is_nan() }
 }
 
+// `id_at` doesn't panic on an index under `size`, so any two such hits can be compared.
+pub spec fn has_ids(size: Int, id_at: pure fn(Size) -> u64) -> Bool {
+  every a: Hit {
+    every b: Hit {
+      if a.index < size and b.index < size { is_worse(a, b, id_at) returns _ }
+    }
+  }
+}
+
 pub spec fn is_ranking(hits: [Hit], scores: [F64], count: Int, id_at: fn(Size) -> u64) -> Bool {
   are_best(hits, scores, scores.size, count, id_at) and every i in 1..hits.size {
     comes_before(hits[i - 1].index, hits[i].index, scores, id_at)
   }
 }
 
-// The `count` highest scores, from the highest. Each index has a different id, and of equal scores,
-// the one with the lower id comes first.
+// The `count` highest scores, from the highest. Of equal scores, the one with the lower id comes
+// first.
 pub fn highest(scores: [F64], count: Size, id_at: pure fn(Size) -> u64) -> List<Hit> {
+  proved require has_ids(scores.size, id_at)
+
   claim if has_no_nan(scores) { is_ranking(result, scores, count, id_at) }
 
   var kept = Heap<Hit>()
