@@ -10,9 +10,20 @@ part of tinyfloat
 pub type Catalog { held: Set<u64>, vectors: Collection }
   claim @held.size == @vectors.size
 
+// The bytes of the vector under an id.
+spec fn Catalog.packed_under(self, id: u64) -> [u8]? { @vectors.packed_at(try @held.position(id)) }
+
+// Both are for vectors of the same size and format.
+spec fn Catalog.is_like(self, other: Catalog) -> Bool {
+  @dimensions() == other.dimensions() and @format() == other.format()
+}
+
 pub data CatalogHit { id: u64, score: F64 }
 
 pub fn Catalog.new(dimensions: Size, format: Format) -> Catalog {
+  claim result.size() == 0 and result.dimensions() == dimensions and result.format() == format
+  claim every id: u64 { result.packed_under(id) is none }
+
   Catalog { held: Set(), vectors: Collection.new(dimensions, format) }
 }
 
@@ -26,17 +37,44 @@ pub fn Catalog.format(self) -> Format { @vectors.format }
 
 // The ids that it holds, from the lowest. Each call sorts them.
 pub fn Catalog.ids(self) -> List<u64> {
+  claim never panics
+  claim result.size == @size() and result.strictly_sorted((a, b) => a < b)
+  claim every id: u64 { result.has(id) == (@packed_under(id) is not none) }
+
   var ids = @held.keys()
   ids.sort()
   ids
 }
 
 // A copy of the vector under an id.
-pub fn Catalog.get(self, id: u64) -> Vector? { @vectors.get(try @held.position(id)) }
+pub fn Catalog.get(self, id: u64) -> Vector? {
+  claim never panics
+  claim (result is none) == (@packed_under(id) is none)
+  claim if result is some(vector) {
+    @packed_under(id) == vector.packed
+      and vector.size == @dimensions()
+      and vector.format == @format()
+  }
+
+  @vectors.get(try @held.position(id))
+}
 
 // Keeps a copy of a vector under an id. Returns true if that replaced another.
 pub fn Catalog.put(edit self, id: u64, vector: Vector) -> ignorable Bool
     fails WrongSize | WrongFormat {
+  claim fails == (vector.size != @dimensions() or vector.format != @format())
+  claim if fails { identical(self, old self) }
+  claim if succeeds { result == ((old self).packed_under(id) is not none) }
+  claim if succeeds {
+    @packed_under(id) == vector.packed and @size() == (old self).size() + Int(not result)
+  }
+
+  claim every other: u64 {
+    other == id or @packed_under(other) == (old self).packed_under(other)
+  }
+
+  claim @is_like(old self)
+
   if @held.position(id) is some(index) {
     @vectors.overwrite(index, vector)
     return true
@@ -49,6 +87,15 @@ pub fn Catalog.put(edit self, id: u64, vector: Vector) -> ignorable Bool
 
 // Returns true if the id was held. The vector's room is kept for a later one.
 pub fn Catalog.remove(edit self, id: u64) -> ignorable Bool {
+  claim never panics
+  claim result == ((old self).packed_under(id) is not none)
+  claim @packed_under(id) is none and @size() == (old self).size() - Int(result)
+  claim every other: u64 {
+    other == id or @packed_under(other) == (old self).packed_under(other)
+  }
+
+  claim @is_like(old self)
+
   index = @held.position(id) else return false
   @vectors.swap_remove(index)
   @held.swap_remove(id)
