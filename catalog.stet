@@ -20,6 +20,42 @@ spec fn Catalog.is_like(self, other: Catalog) -> Bool {
 
 pub data CatalogHit { id: u64, score: F64 }
 
+spec fn is_ahead(hit: CatalogHit, id: u64, score: F64) -> Bool {
+  hit.score > score or (hit.score == score and hit.id < id)
+}
+
+// The best comes first, and no id is repeated.
+spec fn are_in_order(hits: [CatalogHit]) -> Bool {
+  hits.all_distinct(hit => hit.id)
+    and every i in 1..hits.size { is_ahead(hits[i - 1], hits[i].id, hits[i].score) }
+}
+
+spec fn Catalog.has_score(self, id: u64, score: F64, query: Vector) -> Bool {
+  require query.size == @dimensions()
+
+  @packed_under(id) is some(packed) and is_score(score, terms_of(query.blocks(), packed, @format()))
+}
+
+// Each hit is one of the ids, with its vector's score. An id that's held is only left out if there
+// are `count` hits ahead of it.
+spec fn Catalog.are_best(self, hits: [CatalogHit], query: Vector, ids: [u64], count: Int) -> Bool {
+  require query.size == @dimensions()
+
+  hits.size <= count
+    and are_in_order(hits)
+    and (every hit in hits { ids.has(hit.id) and @has_score(hit.id, hit.score, query) })
+    and every id in ids {
+      @packed_under(id) is none or any score: F64 {
+        @has_score(id, score, query) and is_placed(id, score, hits, count)
+      }
+    }
+}
+
+spec fn is_placed(id: u64, score: F64, hits: [CatalogHit], count: Int) -> Bool {
+  (any hit in hits { hit.id == id })
+    or (hits.size == count and every hit in hits { is_ahead(hit, id, score) })
+}
+
 pub fn Catalog.new(dimensions: Size, format: Format) -> Catalog {
   claim result.size() == 0 and result.dimensions() == dimensions and result.format() == format
   claim every id: u64 { result.packed_under(id) is none }
@@ -106,6 +142,11 @@ pub fn Catalog.remove(edit self, id: u64) -> ignorable Bool {
 // equal scores, the one with the lower id. A score is what `query.dot` gives, and the query can be
 // in any format. It uses the cores that `Collection.scores` would.
 pub fn Catalog.best(self, query: Vector, count: Size) -> List<CatalogHit> fails WrongSize {
+  claim fails == (query.size != @dimensions())
+  claim if succeeds and ranking.has_no_nan(@vectors.scores(query)) {
+    @are_best(result, query, @held.keys(), count)
+  }
+
   best_hits(@vectors.scores(query), count, index => @held.key_at(index))
 }
 
@@ -113,6 +154,11 @@ pub fn Catalog.best(self, query: Vector, count: Size) -> List<CatalogHit> fails 
 // counts once, and one that isn't held is ignored.
 pub fn Catalog.best_among(self, query: Vector, ids: [u64], count: Size) -> List<CatalogHit>
     fails WrongSize {
+  claim fails == (query.size != @dimensions())
+  claim if succeeds and ranking.has_no_nan(@vectors.scores_at(query, @indexes_of(ids))) {
+    @are_best(result, query, ids, count)
+  }
+
   query.check_size(@dimensions())
   indexes = @indexes_of(ids)
   best_hits(@vectors.scores_at(query, indexes), count, i => @held.key_at(indexes[i]))
@@ -120,6 +166,13 @@ pub fn Catalog.best_among(self, query: Vector, ids: [u64], count: Size) -> List<
 
 // The index of each id that's held, from the lowest index and with no repeats.
 fn Catalog.indexes_of(self, ids: [u64]) -> List<Size> {
+  claim never panics
+  claim result.strictly_sorted((a, b) => a < b)
+  claim every index in result { index < @size() and ids.has(@held.key_at(index)) }
+  claim every id in ids {
+    if @held.position(id) is some(index) { result.has(index) }
+  }
+
   var indexes = ids.filter_map(id => Size(try @held.position(id)))
   indexes.sort()
   indexes.dedup()
@@ -127,6 +180,22 @@ fn Catalog.indexes_of(self, ids: [u64]) -> List<Size> {
 }
 
 fn best_hits(scores: [F64], count: Size, id_at: pure fn(Size) -> u64) -> List<CatalogHit> {
+  proved require ranking.has_ids(scores.size, id_at)
+  proved require every i in 0..scores.size {
+    every j in 0..i { id_at(i) != id_at(j) }
+  }
+
+  claim if ranking.has_no_nan(scores) { result.size <= count and are_in_order(result) }
+  claim if ranking.has_no_nan(scores) {
+    every hit in result {
+      any i, score in scores { hit.id == id_at(i) and identical(hit.score, score) }
+    }
+  }
+
+  claim if ranking.has_no_nan(scores) {
+    every i, score in scores { is_placed(id_at(i), score, result, count) }
+  }
+
   hits = ranking.highest(scores, count, id_at)
   hits.map(hit => CatalogHit { id: id_at(hit.index), score: hit.score })
 }

@@ -201,7 +201,11 @@ fn Collection.score_batch(self, query: [Block], start: Size, edit scores: [F64])
 // The scores of the vectors at some indexes. Scoring a whole group costs about as much as reading
 // one vector out of it, so this scores each group that they touch, and just once if they're sorted.
 fn Collection.scores_at(self, query: Vector, indexes: [Size]) -> List<F64> {
-  require query.size == @dimensions
+  proved require query.size == @dimensions, every index in indexes { index < @size }
+
+  claim never panics
+  claim result.size == indexes.size
+  claim every i, score in result { is_score(score, @terms_at(query.blocks(), indexes[i])) }
 
   blocks = query.blocks()
   var scores = List.filled(indexes.size, 0.0)
@@ -213,10 +217,20 @@ fn Collection.scores_at(self, query: Vector, indexes: [Size]) -> List<F64> {
 }
 
 fn Collection.score_indexes(self, query: [Block], indexes: [Size], edit scores: [F64]) {
-  require scores.size == indexes.size
+  proved require scores.size == indexes.size, query.size == block_count(@dimensions)
+  proved require every index in indexes { index < @size }
+
+  claim never panics
+  claim every i, score in scores { is_score(score, @terms_at(query, indexes[i])) }
 
   var lanes = [0.0; group_size]
   for i, index in indexes {
+    invariant every done in 0..i { is_score(scores[done], @terms_at(query, indexes[done])) }
+    invariant i == 0 or every other in 0..@size {
+      other / group_size != indexes[i - 1] / group_size
+        or is_score(lanes[other % group_size], @terms_at(query, other))
+    }
+
     if i == 0 or index / group_size != indexes[i - 1] / group_size {
       lanes = score_group(query, @group(index / group_size), @format)
     }
