@@ -55,18 +55,61 @@ spec fn Header.are_valid(self, entries: [u8]) -> Bool {
     }
 }
 
+spec fn entries_in(bytes: [u8]) -> [u8] {
+  require bytes.size >= 28
+
+  bytes[24..bytes.size - 4]
+}
+
+spec fn has_checksum(bytes: [u8]) -> Bool {
+  bytes.size >= 4 and bytes.load_le32(bytes.size - 4) == crc.crc32_of(0, bytes[..bytes.size - 4])
+}
+
+spec fn Header.begins(self, bytes: [u8]) -> Bool {
+  bytes.size >= 28
+    and bytes[..4] == "TFCT".bytes
+    and bytes.load_le16(4) == 1
+    and bytes.load_le16(6) == @format.bits
+    and bytes.load_le64(8) == @dimensions
+    and bytes.load_le64(16) == @count
+}
+
+// The bytes have this header, and follow all of the layout.
+spec fn Header.describes(self, bytes: [u8]) -> Bool {
+  @begins(bytes) and @are_valid(entries_in(bytes)) and has_checksum(bytes)
+}
+
+spec fn Catalog.has_entries(self, entries: [u8]) -> Bool {
+  @header().fits(entries) and every place, id in @ids() {
+    @header().id_in(entries, place) == id
+      and @packed_under(id) == @header().packed_in(entries, place)
+  }
+}
+
+spec fn Catalog.is_saved_as(self, bytes: [u8]) -> Bool {
+  @header().begins(bytes) and @has_entries(entries_in(bytes)) and has_checksum(bytes)
+}
+
+fn Catalog.header(self) -> Header {
+  Header { format: @format(), dimensions: @dimensions(), count: @size() }
+}
+
 // The whole catalog, for `Catalog.from_bytes`. Catalogs that hold the same give the same bytes.
 pub fn Catalog.to_bytes(self) -> List<u8> {
+  claim @is_saved_as(result)
+
   end = header_size + @size() * entry_size(@dimensions(), @format())
   var bytes = List.filled(end + checksum_size, u8(0))
-  Header { format: @format(), dimensions: @dimensions(), count: @size() }.write(edit bytes)
+  @header().write(edit bytes)
   @write_entries(edit bytes[header_size..end])
   bytes.store_le32(end, crc32(0, bytes[..end]))
   bytes
 }
 
 fn Header.write(self, edit bytes: [u8]) {
-  require bytes.size >= header_size
+  require bytes.size >= header_size + checksum_size
+
+  claim @begins(bytes)
 
   bytes[..signature.size].copy_from(signature)
   bytes.store_le16(version_at, layout_version)
@@ -77,14 +120,40 @@ fn Header.write(self, edit bytes: [u8]) {
 
 // This goes by index, and not by id, which would fetch a whole group from memory for each vector.
 fn Catalog.write_entries(self, edit entries: [u8]) {
+  proved require @header().fits(entries)
+
+  claim @has_entries(entries)
+
   sorted = Set.of(@ids())
+  prove sorted.keys() == @ids() by { same_members_sorted(sorted.keys(), @ids(), (a, b) => a < b) }
   for index in 0..@size() {
+    invariant every at, saved in @ids() {
+      if @held.position(saved) is some(done) and done < index {
+        @header().id_in(entries, at) == saved
+          and @header().packed_in(entries, at) == @vectors.packed_at(done)
+      }
+    }
+
     id = @held.key_at(index)
     place = sorted.position(id) else panic("sorting loses no id")
-    edit entry = entries.chunk(place, entry_size(@dimensions(), @format()))
-    entry.store_le64(0, id)
-    entry[id_size..].copy_from(@vectors.read_packed(index))
+    prove @ids()[place] == id
+    @header().write_entry(edit entries, place, id, @vectors.read_packed(index))
   }
+}
+
+fn Header.write_entry(self, edit entries: [u8], place: Size, id: u64, packed: [u8]) {
+  proved require @fits(entries), place < @count, packed.size == byte_size(@dimensions, @format)
+
+  claim @id_in(entries, place) == id and @packed_in(entries, place) == packed
+  claim every other in 0..@count {
+    other == place
+      or (@id_in(entries, other) == @id_in(old entries, other)
+        and @packed_in(entries, other) == @packed_in(old entries, other))
+  }
+
+  edit entry = entries.chunk(place, entry_size(@dimensions, @format))
+  entry.store_le64(0, id)
+  entry[id_size..].copy_from(packed)
 }
 
 // Why bytes aren't a saved catalog. A case holds the number or the id that's at fault.
@@ -121,6 +190,9 @@ BadCatalog is Shown {
 
 // Reads what `to_bytes` returned, and refuses any bytes that it couldn't have.
 pub fn Catalog.from_bytes(bytes: [u8]) -> Catalog fails BadCatalog {
+  claim succeeds == any header: Header { header.describes(bytes) }
+  claim if succeeds { result.is_saved_as(bytes) }
+
   // Every check comes before the catalog is built, since its first vector takes the room of 32.
   header = checked_header(bytes)
   entries = bytes[header_size..bytes.size - checksum_size]
@@ -130,6 +202,17 @@ pub fn Catalog.from_bytes(bytes: [u8]) -> Catalog fails BadCatalog {
 
 // Reads the header, and checks that the length and the checksum agree with it.
 fn checked_header(bytes: [u8]) -> Header fails BadCatalog {
+  claim never panics
+  claim if succeeds {
+    result.begins(bytes) and result.fits(entries_in(bytes)) and has_checksum(bytes)
+  }
+
+  claim every header: Header {
+    if header.begins(bytes) and header.fits(entries_in(bytes)) and has_checksum(bytes) {
+      succeeds and result == header
+    }
+  }
+
   if not signature.bytes.starts_with(bytes.first_items(signature.size)) { fail :not_a_catalog }
   if bytes.size < header_size + checksum_size { fail :cut_short }
 
@@ -156,6 +239,7 @@ fn checked_header(bytes: [u8]) -> Header fails BadCatalog {
 fn Header.check_entries(self, entries: [u8]) fails BadCatalog {
   proved require @fits(entries)
 
+  claim never panics
   claim succeeds == @are_valid(entries)
 
   for place in 0..@count {
@@ -175,14 +259,25 @@ fn Header.check_entries(self, entries: [u8]) fails BadCatalog {
 fn Header.read_entries(self, entries: [u8]) -> Catalog {
   proved require @are_valid(entries)
 
+  claim result.header() == self and result.has_entries(entries)
+
   var catalog = Catalog.new(@dimensions, @format)
   for place in 0..@count {
+    invariant catalog.header() == Header { ..self, count: place }
+    invariant every done in 0..place {
+      catalog.held.key_at(done) == @id_in(entries, done)
+        and catalog.packed_under(@id_in(entries, done)) == @packed_in(entries, done)
+    }
+
+    proof earlier_ids_are_lower(self, entries, place)
+    prove catalog.held.position(@id_in(entries, place)) is none
     vector = Vector { format: @format, size: @dimensions, packed: @packed_at(entries, place) }
     _ = catalog.put(@id_at(entries, place), vector) catch _ {
       panic("the vector has the catalog's size and format")
     }
   }
 
+  prove catalog.ids() == catalog.held.keys()
   catalog
 }
 
