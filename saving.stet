@@ -296,3 +296,49 @@ fn Header.packed_at(self, entries: [u8], place: Size) -> [u8] {
 
   entries.chunk(place, entry_size(@dimensions, @format))[id_size..]
 }
+
+// Each has the same vectors under the same ids, whatever its past.
+spec fn Catalog.holds_same_as(self, other: Catalog) -> Bool {
+  @is_like(other) and every id: u64 { @packed_under(id) == other.packed_under(id) }
+}
+
+pub proof fn the_past_is_never_saved(first: Catalog, second: Catalog) {
+  require first.holds_same_as(second)
+
+  claim first.to_bytes() == second.to_bytes()
+
+  same_vectors_same_bytes(first, first.to_bytes(), second, second.to_bytes())
+}
+
+pub proof fn whatever_is_saved_loads(catalog: Catalog) {
+  claim Catalog.from_bytes(catalog.to_bytes()).holds_same_as(catalog)
+
+  bytes = catalog.to_bytes()
+  saved_bytes_are_valid(catalog, bytes)
+  same_bytes_same_vectors(Catalog.from_bytes(bytes), catalog, bytes)
+}
+
+pub proof fn whatever_loads_saves_the_same(bytes: [u8]) {
+  claim if Catalog.from_bytes(bytes) returns catalog { catalog.to_bytes() == bytes }
+
+  if Catalog.from_bytes(bytes) returns catalog {
+    same_vectors_same_bytes(catalog, catalog.to_bytes(), catalog, bytes)
+  }
+}
+
+pub proof fn a_changed_byte_is_refused(bytes: [u8], at: Size, byte: u8) {
+  require at < bytes.size, byte != bytes[at]
+
+  claim if Catalog.from_bytes(bytes) returns _ {
+    Catalog.from_bytes(bytes.with_item_at(at, byte)) fails _
+  }
+
+  if has_checksum(bytes) { checksum_shows_a_change(bytes, at, byte) }
+}
+
+// So saved bytes that are cut short, or that run on, are refused.
+pub proof fn only_one_length_loads(bytes: [u8], shorter: Size) {
+  require shorter < bytes.size
+
+  claim Catalog.from_bytes(bytes) fails _ or Catalog.from_bytes(bytes[..shorter]) fails _
+}
