@@ -142,18 +142,20 @@ pub fn Catalog.remove(edit self, id: u64) -> ignorable Bool {
 // equal scores, the one with the lower id. A score is what `query.dot` gives, and the query can be
 // in any format. It uses the cores that `Collection.scores` would.
 pub fn Catalog.best(self, query: Vector, count: Size) -> List<CatalogHit> fails WrongSize {
+  claim never panics
   claim fails == (query.size != @dimensions())
   claim if succeeds and ranking.has_no_nan(@vectors.scores(query)) {
     @are_best(result, query, @held.keys(), count)
   }
 
-  best_hits(@vectors.scores(query), count, index => @held.key_at(index))
+  best_hits(@vectors.scores(query), count, index => @id_at(index))
 }
 
 // Like `best`, but of just the vectors under these ids, which can be in any order. A repeated id
 // counts once, and one that isn't held is ignored.
 pub fn Catalog.best_among(self, query: Vector, ids: [u64], count: Size) -> List<CatalogHit>
     fails WrongSize {
+  claim never panics
   claim fails == (query.size != @dimensions())
   claim if succeeds and ranking.has_no_nan(@vectors.scores_at(query, @indexes_of(ids))) {
     @are_best(result, query, ids, count)
@@ -161,7 +163,7 @@ pub fn Catalog.best_among(self, query: Vector, ids: [u64], count: Size) -> List<
 
   query.check_size(@dimensions())
   indexes = @indexes_of(ids)
-  best_hits(@vectors.scores_at(query, indexes), count, i => @held.key_at(indexes[i]))
+  best_hits(@vectors.scores_at(query, indexes), count, i => @id_at(try indexes.get(i)))
 }
 
 // The index of each id that's held, from the lowest index and with no repeats.
@@ -179,7 +181,11 @@ fn Catalog.indexes_of(self, ids: [u64]) -> List<Size> {
   indexes
 }
 
-fn best_hits(scores: [F64], count: Size, id_at: pure fn(Size) -> u64) -> List<CatalogHit> {
+fn Catalog.id_at(self, index: Size) -> u64? {
+  if index < @held.size { @held.key_at(index) } else { none }
+}
+
+fn best_hits(scores: [F64], count: Size, id_at: pure fn(Size) -> u64?) -> List<CatalogHit> {
   proved require ranking.has_ids(scores.size, id_at)
   proved require every i in 0..scores.size {
     every j in 0..i { id_at(i) != id_at(j) }
@@ -193,9 +199,12 @@ fn best_hits(scores: [F64], count: Size, id_at: pure fn(Size) -> u64) -> List<Ca
   }
 
   claim if ranking.has_no_nan(scores) {
-    every i, score in scores { is_placed(id_at(i), score, result, count) }
+    every i, score in scores { id_at(i) is some(id) and is_placed(id, score, result, count) }
   }
 
   hits = ranking.highest(scores, count, id_at)
-  hits.map(hit => CatalogHit { id: id_at(hit.index), score: hit.score })
+  hits.map(hit => {
+    id = id_at(hit.index) else panic("each score has an id")
+    CatalogHit { id, score: hit.score }
+  })
 }

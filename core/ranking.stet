@@ -4,11 +4,15 @@ part proofs/kept_hits
 
 pub data Hit { index: Size, score: F64 }
 
-spec fn comes_before(first: Int, second: Int, scores: [F64], id_at: fn(Size) -> u64) -> Bool {
+spec fn comes_before(first: Int, second: Int, scores: [F64], id_at: fn(Size) -> u64?) -> Bool {
   require 0 <= first < scores.size, 0 <= second < scores.size
 
   scores[first] > scores[second]
-    or (scores[first] == scores[second] and first != second and id_at(first) <= id_at(second))
+    or (scores[first] == scores[second]
+      and first != second
+      and id_at(first) is some(low)
+      and id_at(second) is some(high)
+      and low <= high)
 }
 
 // The hits are the best `count` of the first `seen` scores, in any order.
@@ -17,7 +21,7 @@ spec fn are_best(
   scores: [F64],
   seen: Int,
   count: Int,
-  id_at: fn(Size) -> u64,
+  id_at: fn(Size) -> u64?,
 ) -> Bool {
   require 0 <= seen <= scores.size
 
@@ -37,16 +41,11 @@ pub spec fn has_no_nan(scores: [F64]) -> Bool {
   every score in scores { not score.is_nan() }
 }
 
-// `id_at` doesn't panic on an index under `size`, so any two such hits can be compared.
-pub spec fn has_ids(size: Int, id_at: pure fn(Size) -> u64) -> Bool {
-  every a: Hit {
-    every b: Hit {
-      if a.index < size and b.index < size { is_worse(a, b, id_at) returns _ }
-    }
-  }
+pub spec fn has_ids(size: Int, id_at: fn(Size) -> u64?) -> Bool {
+  every index in 0..size { id_at(index) is not none }
 }
 
-pub spec fn is_ranking(hits: [Hit], scores: [F64], count: Int, id_at: fn(Size) -> u64) -> Bool {
+pub spec fn is_ranking(hits: [Hit], scores: [F64], count: Int, id_at: fn(Size) -> u64?) -> Bool {
   are_best(hits, scores, scores.size, count, id_at) and every i in 1..hits.size {
     comes_before(hits[i - 1].index, hits[i].index, scores, id_at)
   }
@@ -54,13 +53,15 @@ pub spec fn is_ranking(hits: [Hit], scores: [F64], count: Int, id_at: fn(Size) -
 
 // The `count` highest scores, from the highest. Of equal scores, the one with the lower id comes
 // first.
-pub fn highest(scores: [F64], count: Size, id_at: pure fn(Size) -> u64) -> List<Hit> {
+pub fn highest(scores: [F64], count: Size, id_at: pure fn(Size) -> u64?) -> List<Hit> {
   proved require has_ids(scores.size, id_at)
 
+  claim every hit in result { hit.index < scores.size }
   claim if has_no_nan(scores) { is_ranking(result, scores, count, id_at) }
 
   var kept = Heap<Hit>()
   for index, score in scores {
+    invariant every hit in kept.items() { hit.index < index }
     invariant if has_no_nan(scores) {
       are_best(kept.items(), scores, index, count, id_at)
         and is_heap(kept.items(), (a, b) => is_worse(a, b, id_at))
@@ -71,7 +72,9 @@ pub fn highest(scores: [F64], count: Size, id_at: pure fn(Size) -> u64) -> List<
     if kept.size < count {
       kept.push(Hit { index, score }, (a, b) => is_worse(a, b, id_at))
       proof if has_no_nan(scores) { adds_a_hit(before, kept.items(), next, scores, count, id_at) }
-    } else if kept.peek() is some(worst) and is_worse(worst, Hit { index, score }, id_at) {
+    } else if kept.peek() is some(worst)
+        and score >= worst.score
+        and is_worse(worst, Hit { index, score }, id_at) {
       kept.replace_first(Hit { index, score }, (a, b) => is_worse(a, b, id_at))
       proof if has_no_nan(scores) {
         replaces_a_hit(before, kept.items(), next, scores, count, id_at)
@@ -87,6 +90,11 @@ pub fn highest(scores: [F64], count: Size, id_at: pure fn(Size) -> u64) -> List<
   hits
 }
 
-fn is_worse(a: Hit, b: Hit, id_at: pure fn(Size) -> u64) -> Bool {
-  a.score < b.score or (a.score == b.score and id_at(a.index) > id_at(b.index))
+fn is_worse(a: Hit, b: Hit, id_at: pure fn(Size) -> u64?) -> Bool {
+  a.score < b.score or (a.score == b.score and is_higher(id_at(a.index), id_at(b.index)))
+}
+
+// Every hit has an id. They're optional because the heap's proofs need an order that can't panic.
+fn is_higher(first: u64?, second: u64?) -> Bool {
+  first is some(high) and second is some(low) and high > low
 }

@@ -3,17 +3,25 @@
 part of ranking
 
 // The hits are the best of those before `next`.
-spec fn is_next(hits: [Hit], next: Hit, scores: [F64], count: Int, id_at: fn(Size) -> u64) -> Bool {
+spec fn is_next(
+  hits: [Hit],
+  next: Hit,
+  scores: [F64],
+  count: Int,
+  id_at: fn(Size) -> u64?,
+) -> Bool {
   next.index < scores.size
+    and has_ids(scores.size, id_at)
     and identical(next.score, scores[next.index])
     and are_best(hits, scores, next.index, count, id_at)
     and every score in scores { not score.is_nan() }
 }
 
-proof fn heap_is_in_order(hits: [Hit], next: Hit, id_at: fn(Size) -> u64) {
+proof fn heap_is_in_order(hits: [Hit], next: Hit, id_at: fn(Size) -> u64?) {
   require is_heap(hits, (a, b) => is_worse(a, b, id_at)),
     not next.score.is_nan(),
     every hit in hits { not hit.score.is_nan() }
+  require id_at(next.index) is not none, every hit in hits { id_at(hit.index) is not none }
 
   claim is_strict_weak_order(hits + [next], (a, b) => is_worse(a, b, id_at))
   claim every i in 0..hits.size { not is_worse(hits[i], hits[0], id_at) }
@@ -28,7 +36,7 @@ proof fn adds_a_hit(
   next: Hit,
   scores: [F64],
   count: Int,
-  id_at: fn(Size) -> u64,
+  id_at: fn(Size) -> u64?,
 ) {
   require is_next(before, next, scores, count, id_at), before.size < count
   require is_permutation(after, before + [next])
@@ -42,7 +50,7 @@ proof fn replaces_a_hit(
   next: Hit,
   scores: [F64],
   count: Int,
-  id_at: fn(Size) -> u64,
+  id_at: fn(Size) -> u64?,
 ) {
   require is_next(before, next, scores, count, id_at), 0 < count <= before.size
   require is_worse(before[0], next, id_at),
@@ -54,7 +62,7 @@ proof fn replaces_a_hit(
   prove times_in(before, next.index) == 0
 }
 
-proof fn skips_a_hit(hits: [Hit], next: Hit, scores: [F64], count: Int, id_at: fn(Size) -> u64) {
+proof fn skips_a_hit(hits: [Hit], next: Hit, scores: [F64], count: Int, id_at: fn(Size) -> u64?) {
   require is_next(hits, next, scores, count, id_at),
     every hit in hits { not is_worse(hit, hits[0], id_at) }
 
