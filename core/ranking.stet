@@ -85,7 +85,10 @@ pub fn highest(scores: [F64], count: Size, id_at: pure fn(Size) -> u64?) -> List
   }
 
   var hits = kept.into_list()
+  spec unsorted = hits
+  proof if has_no_nan(scores) { hits_can_be_sorted(hits, scores, count, id_at) }
   hits.sort_with((a, b) => is_worse(b, a, id_at))
+  proof if has_no_nan(scores) { sorting_ranks_them(unsorted, hits, scores, count, id_at) }
 
   hits
 }

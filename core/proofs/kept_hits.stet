@@ -70,3 +70,29 @@ proof fn skips_a_hit(hits: [Hit], next: Hit, scores: [F64], count: Int, id_at: f
     are_best(hits, scores, next.index + 1, count, id_at)
   }
 }
+
+proof fn hits_can_be_sorted(hits: [Hit], scores: [F64], count: Int, id_at: fn(Size) -> u64?) {
+  require has_no_nan(scores), has_ids(scores.size, id_at)
+  require are_best(hits, scores, scores.size, count, id_at)
+
+  claim is_strict_weak_order(hits, (a, b) => is_worse(b, a, id_at))
+
+  prove every hit in hits { not hit.score.is_nan() and id_at(hit.index) is not none }
+}
+
+proof fn sorting_ranks_them(
+  before: [Hit],
+  after: [Hit],
+  scores: [F64],
+  count: Int,
+  id_at: fn(Size) -> u64?,
+) {
+  require has_no_nan(scores), has_ids(scores.size, id_at)
+  require are_best(before, scores, scores.size, count, id_at)
+  require is_permutation(after, before), after.sorted((a, b) => is_worse(b, a, id_at))
+
+  claim is_ranking(after, scores, count, id_at)
+
+  prove are_best(after, scores, scores.size, count, id_at)
+  prove every i in 1..after.size { after[i - 1].index != after[i].index }
+}
