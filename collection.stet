@@ -225,6 +225,7 @@ fn Collection.score_indexes(self, query: [Block], indexes: [Size], edit scores: 
 
   var lanes = [0.0; group_size]
   for i, index in indexes {
+    // The scores so far are right, and `lanes` has those of the previous index's group.
     invariant every done in 0..i { is_score(scores[done], @terms_at(query, indexes[done])) }
     invariant i == 0 or every other in 0..@size {
       other / group_size != indexes[i - 1] / group_size

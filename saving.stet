@@ -125,7 +125,7 @@ fn Catalog.write_entries(self, edit entries: [u8]) {
   claim @has_entries(entries)
 
   sorted = Set.of(@ids())
-  prove sorted.keys() == @ids() by { same_members_sorted(sorted.keys(), @ids(), (a, b) => a < b) }
+  prove sorted.keys() == @ids()
   for index in 0..@size() {
     invariant every at, saved in @ids() {
       if @held.position(saved) is some(done) and done < index {

@@ -36,7 +36,6 @@ proof fn same_vectors_same_bytes(first: Catalog, left: [u8], second: Catalog, ri
   claim left == right
 
   same_vectors_same_ids(first, second)
-  prove first.header() == second.header()
   same_entries(first.header(), entries_in(left), entries_in(right), first.size())
   entries_decide_the_bytes(first.header(), left, right)
 }
@@ -45,9 +44,6 @@ proof fn same_vectors_same_ids(first: Catalog, second: Catalog) {
   require first.holds_same_as(second)
 
   claim first.ids() == second.ids()
-
-  prove every id in first.ids() { second.ids().has(id) }
-  prove every id in second.ids() { first.ids().has(id) }
 
   same_members_sorted(first.ids(), second.ids(), (a, b) => a < b)
 }
@@ -64,11 +60,7 @@ proof fn same_entries(header: Header, left: [u8], right: [u8], count: Int) {
 
   claim left[..end] == right[..end]
 
-  if count > 0 {
-    same_entries(header, left, right, count - 1)
-    loads_same(header.entry_in(left, count - 1), 0, header.entry_in(right, count - 1), 0)
-    prove header.entry_in(left, count - 1) == header.entry_in(right, count - 1)
-  }
+  if count > 0 { same_entries(header, left, right, count - 1) }
 }
 
 proof fn entries_decide_the_bytes(header: Header, left: [u8], right: [u8]) {
@@ -76,13 +68,6 @@ proof fn entries_decide_the_bytes(header: Header, left: [u8], right: [u8]) {
   require entries_in(left) == entries_in(right)
 
   claim left == right
-
-  end = left.size - 4
-  loads_same(left, 8, right, 8)
-  loads_same(left, 16, right, 16)
-  prove left[..24] == right[..24]
-  prove left[..end] == right[..end]
-  prove left[end..] == right[end..]
 }
 
 proof fn checksum_shows_a_change(bytes: [u8], at: Size, byte: u8) {
@@ -91,10 +76,5 @@ proof fn checksum_shows_a_change(bytes: [u8], at: Size, byte: u8) {
   claim not has_checksum(bytes.with_item_at(at, byte))
 
   end = bytes.size - 4
-  if at < end {
-    crc.crc32_shows_change(0, bytes[..end], at, byte)
-    prove bytes.with_item_at(at, byte)[..end] == bytes[..end].with_item_at(at, byte)
-  } else {
-    prove bytes.with_item_at(at, byte)[..end] == bytes[..end]
-  }
+  if at < end { crc.crc32_shows_change(0, bytes[..end], at, byte) }
 }

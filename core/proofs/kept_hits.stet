@@ -76,8 +76,6 @@ proof fn hits_can_be_sorted(hits: [Hit], scores: [F64], count: Int, id_at: fn(Si
   require are_best(hits, scores, scores.size, count, id_at)
 
   claim is_strict_weak_order(hits, (a, b) => is_worse(b, a, id_at))
-
-  prove every hit in hits { not hit.score.is_nan() and id_at(hit.index) is not none }
 }
 
 proof fn sorting_ranks_them(
@@ -92,7 +90,4 @@ proof fn sorting_ranks_them(
   require is_permutation(after, before), after.sorted((a, b) => is_worse(b, a, id_at))
 
   claim is_ranking(after, scores, count, id_at)
-
-  prove are_best(after, scores, scores.size, count, id_at)
-  prove every i in 1..after.size { after[i - 1].index != after[i].index }
 }
