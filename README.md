@@ -36,6 +36,47 @@ demo/main.stet compares a search in each format with one in doubles. Build it wi
 
 Pack a query as `:fp8` whatever the collection's format, since that takes no longer to score.
 
+**If your vectors share a large offset, subtract their mean from each before you pack it, but not from your queries.** A large value sets its block's exponent, and the small ones beside it are lost. With 4 of 768 dimensions offset by 20 deviations, subtracting the mean took fp4's recall of the best ten from 5% to 75%. It shifts all of a query's true scores by the same amount, its dot product with the mean, so their order is kept. Subtract that same mean from any vector that you add later.
+
+## A catalog
+A Collection only grows. A Catalog holds each vector under an id that you choose, which is any `u64`, and can be changed in place and saved whole.
+
+```stet
+import search/tinyfloat { Catalog, pack }
+
+fn main() {
+  var catalog = Catalog.new(3, :fp4)
+  catalog.put(70, pack([0.5, -1.5, 6.0], :fp4))
+  catalog.put(5, pack([2.0, 1.0, -4.0], :fp4))
+  catalog.put(9, pack([1.0, 1.0, 0.0], :fp4))
+  catalog.remove(9)
+
+  query = pack([1.0, 2.0, 0.25], :fp8)
+  for hit in catalog.best(query, 10) {
+    Console.print("{hit.id}: {hit.score}")  // 5: 3, and then 70: -1
+  }
+
+  loaded = Catalog.from_bytes(catalog.to_bytes())
+  for hit in loaded.best_among(query, [70, 9], 10) {
+    Console.print("{hit.id}: {hit.score}")  // 70: -1
+  }
+}
+```
+
+| Call | What it does |
+|-|-|
+| `Catalog.new(dimensions, format)` | Makes an empty one. `dimensions()` and `format()` return those. |
+| `catalog.put(id, vector)` | Keeps a vector, and returns whether it replaced one. It fails, and changes nothing, if the size or the format is wrong. |
+| `catalog.remove(id)` | Returns whether the id was held. The room is kept for later vectors. |
+| `catalog.get(id)` | Returns the vector, byte for byte, or none. |
+| `catalog.size()`, `catalog.ids()` | Count the vectors, and list their ids in rising order. |
+| `catalog.best(query, count)` | Returns the highest scores, each with its id in a `CatalogHit`. Of equal scores, the lower id comes first. |
+| `catalog.best_among(query, ids, count)` | Does the same for a list of ids, in any order. A repeated id counts once, and one that isn't held is ignored. |
+| `catalog.to_bytes()` | Returns the packed vectors, with 8 more bytes for each and 28 for the whole. A saved catalog, below, has the layout. |
+| `Catalog.from_bytes(bytes)` | Loads what `to_bytes` could have written. Other bytes fail with a `BadCatalog` that says what's wrong, before any of the catalog is built. |
+
+Like a Collection, a Catalog takes memory 32 vectors at a time, so one that holds a single vector needs about 32 times its saved bytes. The checksum finds damage, but doesn't show who wrote the bytes.
+
 ## The formats
 Each has a sign, two exponent bits and a fraction, and no infinity or NaN. core/element.stet defines them, and core/block.stet has the layout of the bytes, which is this package's own.
 
@@ -72,7 +113,7 @@ A vector's blocks are what `vector.bytes()` returns. There's one for each 32 val
 | 8 | In fp8, the last two bits, in the same way |
 
 ## Speed
-These are nanoseconds a vector, for two million vectors of 768 values on a Xeon with AVX-512. AVX2 alone is not much slower. To time your own machine, run what `stet build bench/main.stet -o tmp/bench` makes, which needs 1.6 GB.
+These are nanoseconds a vector, for two million vectors of 768 values on a Xeon with AVX-512. AVX2 alone is not much slower. To time your own machine, run what `stet build bench/main.stet -o tmp/bench` makes, which needs 5 GB.
 
 | | fp4 | fp6 | fp8 |
 |-|-:|-:|-:|
@@ -82,12 +123,26 @@ These are nanoseconds a vector, for two million vectors of 768 values on a Xeon 
 | `scores`, on four | 23 | 38 | 53 |
 | `scores`, on four, if every total needs the wide accumulator | 66 | 100 | 135 |
 
-`scores` and `best` use every idle core, but **only one in a server's request,** a worker or `tasks.isolated`, where Stet runs a parallel loop in order. To use more there, divide the vectors among several Collections, call `cores.map(parts, part => part.best(query, count))` and merge the hits.
+These are for a Catalog of the same vectors, with ids in random order, on four cores of an EPYC with AVX-512. There a Collection's `best` takes 10, 26 and 33.
+
+| | fp4 | fp6 | fp8 |
+|-|-:|-:|-:|
+| `put`, a new id | 300 | 350 | 500 |
+| `put`, replacing | 1,200 | 1,500 | 1,800 |
+| `remove` | 1,800 | 2,900 | 3,000 |
+| `get` and `dot` | 2,300 | 2,700 | 3,000 |
+| `best` | 13 | 27 | 38 |
+| `best_among` a million ids, for each | 90 | 120 | 130 |
+| `best_among` 100 ids, for each | 2,300 | 5,000 | 5,100 |
+| `to_bytes` | 1,100 | 1,400 | 1,600 |
+| `from_bytes` | 700 | 1,100 | 1,200 |
+
+`scores`, `best` and `best_among` use every idle core, but **only one in a server's request,** a worker or `tasks.isolated`, where Stet runs a parallel loop in order. To use more there, divide the vectors among several Collections, call `cores.map(parts, part => part.best(query, count))` and merge the hits.
 
 ## What's proved, and where each proof stops
 `stet prove --list-claims` prints the claims. Their lemmas are in proofs/ and core/proofs/.
 
-Given enough memory, no input makes `pack`, `decode`, `exponents`, `dot`, `from_bytes`, `get`, `scores` or `best` panic. That's only tested for `push`, which checks its indexes and its count at run time.
+Given enough memory, no input makes `pack`, `decode`, `exponents`, `dot`, `Vector.from_bytes`, `get`, `ids`, `remove`, `scores`, `best` or `best_among` panic, or the checks that refuse a saved catalog. That's only tested for `push`, `put`, `to_bytes` and building a catalog from bytes that passed, which check their indexes and counts at run time.
 
 **Packing**
 - `pack` accepts exactly the values that its format can store, and a failure names the first that it can't, and why.
@@ -97,14 +152,20 @@ Given enough memory, no input makes `pack`, `decode`, `exponents`, `dot`, `from_
 
 **Bytes**
 - Blocks are written and read as the layout in core/block.stet says, and `decode` and `exponents` return what the bytes hold.
-- `from_bytes` accepts exactly the bytes that have the right length and only zeros in their padding, and keeps them as they are. Every vector's own bytes are like that.
+- `Vector.from_bytes` accepts exactly the bytes that have the right length and only zeros in their padding, and keeps them as they are. Every vector's own bytes are like that.
 
 **Scoring**
 - `dot` adds up the exact products of the stored values, and converts that total to a double once. It first shortens the total, which never changes the double that's nearest. The proof stops at the last two operations: that converting an i128 gives the nearest double, and that scaling it by a power of two is exact, are only tested.
 - A Collection starts empty, with the dimensions and format that it was given. It keeps each vector that was pushed at its own index, and `get` returns it.
 - Each of a Collection's scores is either just what `dot` returns, or a sum in doubles of the same terms, one for each block. It's only the second if the terms' magnitudes add up to under 2^53 times the smallest power of two that scales a nonzero term. The proof stops there. That a double holds each term exactly, and that no such sum rounds, are facts of IEEE 754. They're only tested, by a `tested claim` and by vectors that cancel at that limit.
-- `best` returns as many hits as were asked for, or every vector if there are fewer, in order, with ties going to the earlier one. It repeats none, and leaves out none that's better. The proof supposes that no score is NaN, which is only tested.
-- `dot`, `scores` and `best` fail exactly when the sizes differ. `push` fails exactly when the size or the format is wrong, and then changes nothing. Each failure holds what was expected and what was found.
+- A Collection's `best` returns as many hits as were asked for, or every vector if there are fewer, in order, with ties going to the earlier one. It repeats none, and leaves out none that's better. The proof supposes that no score is NaN, which is only tested.
+- `dot`, `scores` and a Collection's `best` fail exactly when the sizes differ. `push` fails exactly when the size or the format is wrong, and then changes nothing. Each failure holds what was expected and what was found.
+
+**A catalog**
+- It starts empty. `put` and `remove` change only their own id, and say whether it was held. `get` returns what was put, and `ids` and `size` give just what's held. `put` fails exactly when the size or the format is wrong, and then changes nothing.
+- Each search fails exactly when the query's size is wrong. Otherwise each hit has the score of the vector now under its id, as far as a Collection's scores are proved, and `best_among` only returns ids from its list. The hits are in order, none is repeated, and an id is only left out if as many as were asked for are ahead of it. This too supposes that no score is NaN.
+- `to_bytes` follows the layout above, and `Catalog.from_bytes` accepts exactly the bytes that do. Saved bytes that are cut short, run on or have one byte changed are refused. Which reason a refusal gives is only tested.
+- Whatever is saved loads with the same vectors, and whatever loads saves to the same bytes. Catalogs that hold the same vectors under the same ids save to the same bytes, whatever their pasts. That their scores agree to the last bit also rests on the sums in doubles, and so is only tested.
 
 The claims about doubles share `power_of_two` and `unit_value` with the code. Those are tested for every exponent, as is the value of every code under every scale, and a product under every pair of scales.
 
@@ -114,6 +175,7 @@ Most of these are compared with a slow model that uses integers of any size (cor
 - Repacking what `pack` made gives the same bytes, and not just the same values.
 - No decoded value or score is -0.0.
 - The failures' messages say what was wrong.
-- The optimized build passes the same tests. With AVX-512 and without, it packs as a development build does, scores as `dot` does, and copes with a million vectors, ten million values and several queries at once (test/optimized.sh).
+- A removed vector leaves nothing for a search to scan, and its room is used again.
+- The optimized build passes the same tests. With AVX-512 and without, it packs as a development build does, scores as `dot` does, and copes with a million vectors in a collection or a catalog, ten million values and several queries at once (test/optimized.sh).
 
 The wrapping sums in core/digits.stet and core/products.stet aren't checked at run time, and are proved to give the exact totals.
