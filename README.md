@@ -137,6 +137,8 @@ These are for a Catalog of the same vectors, with ids in random order, on four c
 | `to_bytes` | 1,100 | 1,400 | 1,600 |
 | `from_bytes` | 700 | 1,100 | 1,200 |
 
+Picking the hits adds about 30 ns a vector at worst for the best 100, as when every score ties and the ids were put in falling order.
+
 `scores`, `best` and `best_among` use every idle core, but **only one in a server's request,** a worker or `tasks.isolated`, where Stet runs a parallel loop in order. To use more there, divide the vectors among several Collections, call `cores.map(parts, part => part.best(query, count))` and merge the hits.
 
 ## What's proved, and where each proof stops

@@ -21,6 +21,7 @@ type Header { format: Format, dimensions: Size, count: Size }
 // An entry is an id and then its packed vector.
 fn entry_size(dimensions: Size, format: Format) -> Int { id_size + byte_size(dimensions, format) }
 
+// The spec functions spell out the layout's numbers, so that a slip in a constant breaks a proof.
 spec fn Header.fits(self, entries: [u8]) -> Bool {
   entries.size == @count * (8 + byte_size(@dimensions, @format))
 }
