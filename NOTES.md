@@ -1,12 +1,10 @@
 # Notes
 
 ## Open questions about the spec
-- **Which formats?** The spec only says that they're invented. All three have a sign and two exponent bits, and differ in their fraction bits. The shared exponent supplies the range, so the extra bits go to precision.
-- **How small is a block?** It has 32 values, and its exponent takes a byte.
-- **Rounded to what?** A dot product is rounded to the nearest double, and a tie to the even one.
+- **Is a score with a mean rounded once?** The ticket calls it one dot product plus another, and adding what two calls of `dot` return would round three times. Rule 1 decides: the two are added exactly, and only their total is rounded. So the score can differ from `query.dot(vector) + query.dot(mean)`, by a lot if the two nearly cancel.
 
 ## Rules that must always hold
-1. A score is the exact dot product of the stored values, rounded just once.
+1. A score is the exact dot product of the stored values, rounded just once. With a mean, it's the exact sum of the query's dot products with the vector and with the mean, rounded just once.
 2. Each block gets the exponent with the least squared error among those tried.
 3. Repacking decoded values never changes them.
 4. Each value is stored as the nearest one that its block can hold.
@@ -14,6 +12,8 @@
 6. A catalog's past never shows. After any puts, removals, saves and loads, its answers and its saved bytes are those of a new catalog given just the surviving vectors, in any order.
 7. Every score, in either of a catalog's searches, is that of the vector now under that id.
 8. Whatever is saved loads, and whatever loads saves to the very same bytes.
+9. With a mean of zeros, a search gives just what it gives with none.
+10. For one query and one mean, an id has the same score in both searches.
 
 ## Other rules
 - A value halfway between two elements is stored as the one whose last bit is 0.
@@ -24,6 +24,8 @@
 - The largest F32s round up to 2^128, which a double holds but an F32 doesn't.
 - `==` compares vectors' sizes, formats and bytes. So one from `from_bytes` may have the same values as another and not equal it.
 - A vector may be empty, and then its dot product is 0.
+- A score is rounded to the nearest double, and a tie to the even one.
+- Hits are ranked by their rounded scores. So if a large mean makes two scores round to the same double, the lower id comes first, even if it was behind without the mean.
 - Of equal scores, a Collection's `best` puts the vector that was pushed first ahead.
 - A vector whose size and format are both wrong is refused for its size.
 - A saved catalog whose ids don't rise is refused, even if none is repeated, since saving never writes one.
