@@ -30,23 +30,33 @@ spec fn are_in_order(hits: [CatalogHit]) -> Bool {
     and every i in 1..hits.size { is_ahead(hits[i - 1], hits[i].id, hits[i].score) }
 }
 
-spec fn Catalog.has_score(self, id: u64, score: F64, query: Vector) -> Bool {
+spec fn Catalog.has_score(self, id: u64, score: F64, query: Vector, offset: Offset?) -> Bool {
   require query.size == @dimensions()
 
-  @packed_under(id) is some(packed) and is_score(score, terms_of(query.blocks(), packed, @format()))
+  @packed_under(id) is some(packed)
+    and is_score_with(score, terms_of(query.blocks(), packed, @format()), offset)
 }
 
 // Each hit is one of the ids, with its vector's score. An id that's held is only left out if there
 // are `count` hits ahead of it.
-spec fn Catalog.are_best(self, hits: [CatalogHit], query: Vector, ids: [u64], count: Int) -> Bool {
+spec fn Catalog.are_best(
+  self,
+  hits: [CatalogHit],
+  query: Vector,
+  offset: Offset?,
+  ids: [u64],
+  count: Int,
+) -> Bool {
   require query.size == @dimensions()
 
   hits.size <= count
     and are_in_order(hits)
-    and (every hit in hits { ids.has(hit.id) and @has_score(hit.id, hit.score, query) })
+    and (every hit in hits {
+      ids.has(hit.id) and @has_score(hit.id, hit.score, query, offset)
+    })
     and every id in ids {
       @packed_under(id) is none or any score: F64 {
-        @has_score(id, score, query) and is_placed(id, score, hits, count)
+        @has_score(id, score, query, offset) and is_placed(id, score, hits, count)
       }
     }
 }
@@ -141,29 +151,60 @@ pub fn Catalog.remove(edit self, id: u64) -> ignorable Bool {
 // The `count` vectors that score highest, or all if there are fewer. The best comes first, and of
 // equal scores, the one with the lower id. A score is what `query.dot` gives, and the query can be
 // in any format. It uses the cores that `Collection.scores` would.
-pub fn Catalog.best(self, query: Vector, count: Size) -> List<CatalogHit> fails WrongSize {
+//
+// If a mean was subtracted from the vectors, pass it, in any format, to add it back. Each score
+// then includes the query's dot product with the mean, and is still exact until it's rounded, once.
+pub fn Catalog.best(self, query: Vector, count: Size, mean: Vector? = none) -> List<CatalogHit>
+    fails WrongSize {
   claim never panics
-  claim fails == (query.size != @dimensions())
-  claim if succeeds and ranking.has_no_nan(@vectors.scores(query)) {
-    @are_best(result, query, @held.keys(), count)
+  claim fails == (@wrong_size(query, mean) is not none)
+  claim if fails WrongSize { expected, found } {
+    expected == @dimensions() and found == @wrong_size(query, mean)
   }
 
-  best_hits(@vectors.scores(query), count, index => @id_at(index))
+  claim if succeeds and ranking.has_no_nan(@vectors.scores_with(query, query.offset_for(mean))) {
+    @are_best(result, query, query.offset_for(mean), @held.keys(), count)
+  }
+
+  @check_sizes(query, mean)
+  best_hits(@vectors.scores_with(query, query.offset_for(mean)), count, index => @id_at(index))
 }
 
 // Like `best`, but of just the vectors under these ids, which can be in any order. A repeated id
 // counts once, and one that isn't held is ignored.
-pub fn Catalog.best_among(self, query: Vector, ids: [u64], count: Size) -> List<CatalogHit>
-    fails WrongSize {
+pub fn Catalog.best_among(
+  self,
+  query: Vector,
+  ids: [u64],
+  count: Size,
+  mean: Vector? = none,
+) -> List<CatalogHit> fails WrongSize {
   claim never panics
-  claim fails == (query.size != @dimensions())
-  claim if succeeds and ranking.has_no_nan(@vectors.scores_at(query, @indexes_of(ids))) {
-    @are_best(result, query, ids, count)
+  claim fails == (@wrong_size(query, mean) is not none)
+  claim if fails WrongSize { expected, found } {
+    expected == @dimensions() and found == @wrong_size(query, mean)
   }
 
-  query.check_size(@dimensions())
+  claim if succeeds
+      and ranking.has_no_nan(@vectors.scores_at(query, query.offset_for(mean), @indexes_of(ids))) {
+    @are_best(result, query, query.offset_for(mean), ids, count)
+  }
+
+  @check_sizes(query, mean)
   indexes = @indexes_of(ids)
-  best_hits(@vectors.scores_at(query, indexes), count, i => @id_at(try indexes.get(i)))
+  scores = @vectors.scores_at(query, query.offset_for(mean), indexes)
+  best_hits(scores, count, i => @id_at(try indexes.get(i)))
+}
+
+// The size that a search is refused for: the query's if that's wrong, and otherwise the mean's.
+spec fn Catalog.wrong_size(self, query: Vector, mean: Vector?) -> Size? {
+  if query.size != @dimensions() { return query.size }
+  if mean is some(vector) and vector.size != @dimensions() { vector.size } else { none }
+}
+
+fn Catalog.check_sizes(self, query: Vector, mean: Vector?) fails WrongSize {
+  query.check_size(@dimensions())
+  if mean is some(vector) { vector.check_size(@dimensions()) }
 }
 
 // The index of each id that's held, from the lowest index and with no repeats.

@@ -124,11 +124,12 @@ spec fn Collection.terms_at(self, query: [Block], index: Int) -> [Term] {
   terms_of(query, @packed_at(index), @format)
 }
 
-spec fn Collection.are_scores(self, scores: [F64], query: Vector) -> Bool {
+spec fn Collection.are_scores(self, scores: [F64], query: Vector, offset: Offset?) -> Bool {
   require query.size == @dimensions
 
-  scores.size == @size
-    and every index, score in scores { is_score(score, @terms_at(query.blocks(), index)) }
+  scores.size == @size and every index, score in scores {
+    is_score_with(score, @terms_at(query.blocks(), index), offset)
+  }
 }
 
 // What `query.dot` gives for each vector, in order. The query can be in any format, and an fp8 one
@@ -141,12 +142,24 @@ pub fn Collection.scores(self, query: Vector) -> List<F64> fails WrongSize {
     problem == WrongSize { expected: @dimensions, found: query.size }
   }
 
-  claim if succeeds { @are_scores(result, query) }
+  claim if succeeds { @are_scores(result, query, none) }
 
   query.check_size(@dimensions)
+  @scores_with(query, none)
+}
+
+fn Collection.scores_with(self, query: Vector, offset: Offset?) -> List<F64> {
+  proved require query.size == @dimensions
+
+  claim never panics
+  claim @are_scores(result, query, offset)
+
   blocks = query.blocks()
   var scores = List.filled(@size, 0.0)
-  scores.parallel_chunks(batch_size, (start, edit batch) => @score_batch(blocks, start, edit batch))
+  scores.parallel_chunks(batch_size, (start, edit batch) => {
+    @score_batch(blocks, offset, start, edit batch)
+  })
+
   scores
 }
 
@@ -184,15 +197,15 @@ pub fn Collection.best(self, query: Vector, count: Size) -> List<Hit> fails Wron
 }
 
 // Scores the vectors from index `start` on, until `scores` is full.
-fn Collection.score_batch(self, query: [Block], start: Size, edit scores: [F64]) {
+fn Collection.score_batch(self, query: [Block], offset: Offset?, start: Size, edit scores: [F64]) {
   require start % group_size == 0
   proved require start + scores.size <= @size, query.size == block_count(@dimensions)
 
   claim never panics
-  claim every i, score in scores { is_score(score, @terms_at(query, start + i)) }
+  claim every i, score in scores { is_score_with(score, @terms_at(query, start + i), offset) }
 
   for at in 0..scores.size by group_size {
-    lanes = score_group(query, @group((start + at) / group_size), @format)
+    lanes = score_group_with(query, @group((start + at) / group_size), @format, offset)
     used = min(group_size, scores.size - at)
     scores[at..at + used].copy_from(lanes[..used])
   }
@@ -200,40 +213,51 @@ fn Collection.score_batch(self, query: [Block], start: Size, edit scores: [F64])
 
 // The scores of the vectors at some indexes. Scoring a whole group costs about as much as reading
 // one vector out of it, so this scores each group that they touch, and just once if they're sorted.
-fn Collection.scores_at(self, query: Vector, indexes: [Size]) -> List<F64> {
+fn Collection.scores_at(self, query: Vector, offset: Offset?, indexes: [Size]) -> List<F64> {
   proved require query.size == @dimensions, every index in indexes { index < @size }
 
   claim never panics
   claim result.size == indexes.size
-  claim every i, score in result { is_score(score, @terms_at(query.blocks(), indexes[i])) }
+  claim every i, score in result {
+    is_score_with(score, @terms_at(query.blocks(), indexes[i]), offset)
+  }
 
   blocks = query.blocks()
   var scores = List.filled(indexes.size, 0.0)
   scores.parallel_chunks(batch_size, (start, edit batch) => {
-    @score_indexes(blocks, indexes[start..start + batch.size], edit batch)
+    @score_indexes(blocks, offset, indexes[start..start + batch.size], edit batch)
   })
 
   scores
 }
 
-fn Collection.score_indexes(self, query: [Block], indexes: [Size], edit scores: [F64]) {
+fn Collection.score_indexes(
+  self,
+  query: [Block],
+  offset: Offset?,
+  indexes: [Size],
+  edit scores: [F64],
+) {
   proved require scores.size == indexes.size, query.size == block_count(@dimensions)
   proved require every index in indexes { index < @size }
 
   claim never panics
-  claim every i, score in scores { is_score(score, @terms_at(query, indexes[i])) }
+  claim every i, score in scores { is_score_with(score, @terms_at(query, indexes[i]), offset) }
 
   var lanes = [0.0; group_size]
   for i, index in indexes {
     // The scores so far are right, and `lanes` has those of the previous index's group.
-    invariant every done in 0..i { is_score(scores[done], @terms_at(query, indexes[done])) }
+    invariant every done in 0..i {
+      is_score_with(scores[done], @terms_at(query, indexes[done]), offset)
+    }
+
     invariant i == 0 or every other in 0..@size {
       other / group_size != indexes[i - 1] / group_size
-        or is_score(lanes[other % group_size], @terms_at(query, other))
+        or is_score_with(lanes[other % group_size], @terms_at(query, other), offset)
     }
 
     if i == 0 or index / group_size != indexes[i - 1] / group_size {
-      lanes = score_group(query, @group(index / group_size), @format)
+      lanes = score_group_with(query, @group(index / group_size), @format, offset)
     }
 
     scores[i] = lanes[index % group_size]

@@ -15,14 +15,15 @@ import ./core/block {
 import ./core/element
 import ./core/group { group_size, read_lane, vector_in, write_vector }
 import ./core/nearest { is_held, nearest_code, zero_stays_zero }
+import ./core/offset { Offset, is_score_with }
 import ./core/products { defined_sum, sum_of_products }
 import ./core/quantize {
   best_scale_holds_them, decoded_value_is_held, held_value_is_kept, is_best_tried, is_storable,
   limit, quantize,
 }
 import ./core/ranking
-import ./core/scan { score_group }
-import ./core/terms { Term, exact_total, is_double_total, is_score, terms_of }
+import ./core/scan { score_group_with }
+import ./core/terms { Term, exact_total, is_double_total, terms_of }
 
 // `:fp4`, `:fp6` or `:fp8`. Each can hold every value of the narrower ones.
 pub type Format = element.Format
@@ -282,6 +283,21 @@ spec fn Vector.terms_with(self, other: Vector) -> [Term] {
   require other.size == @size
 
   terms_of(@blocks(), other.packed, other.format)
+}
+
+// What a mean adds to each of this query's scores.
+fn Vector.offset_for(self, mean: Vector?) -> Offset? {
+  proved require if mean is some(vector) { vector.size == @size }
+
+  claim never panics
+  claim (result is none) == (mean is none)
+  claim if mean is some(vector) and result is some(offset) {
+    offset.exact.value() == exact_dot(self, vector, @size)
+  }
+
+  vector = try mean
+  proof terms_make_the_dot(self, vector)
+  Offset.new(@blocks(), vector.packed, vector.format)
 }
 
 // The packed blocks, which core/block.stet describes. They don't include the size or the format.

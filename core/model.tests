@@ -23,6 +23,11 @@ pub fn dot(left: [F64], right: [F64]) -> F64 {
   to_double(total, 2 * places)
 }
 
+// Both dot products make one total, which is rounded once.
+pub fn dot_with_mean(query: [F64], vector: [F64], mean: [F64]) -> F64 {
+  dot(query + query, vector + mean)
+}
+
 pub fn squared_error(values: [F64], stored: [F64]) -> Integer {
   var total = Integer.from_int(0)
   for i, value in values {

@@ -7,6 +7,7 @@ import ./block { Block, bytes_of_block, packed_size, unit_value }
 import ./digits { Sums, sums_of_products }
 import ./element { Format }
 import ./group { Lane, group_in, group_size, lane_of }
+import ./offset { Offset, is_score_with, max_blocks }
 import ./terms {
   Term, double_total, exact_total, fits_in_doubles, is_double_total, is_score, reach_of,
   term_is_in_range, term_of, terms_of,
@@ -37,20 +38,46 @@ pub fn score_group(query: [Block], group: [u8], format: Format) -> Scores {
   narrow_scores(query, group, format) else wide_scores(query, group, format)
 }
 
-simd fn wide_scores(query: [Block], group: [u8], format: Format) -> Scores {
+// The same, with any offset added before that rounding.
+pub fn score_group_with(query: [Block], group: [u8], format: Format, offset: Offset?) -> Scores {
   require group.size == query.size * packed_size(format) * group_size
 
   claim every lane, score in result {
-    identical(score, to_double(exact_total(lane_terms(query, group, lane, format), query.size)))
+    is_score_with(score, lane_terms(query, group, lane, format), offset)
   }
 
-  var totals = [Accumulator.new(); group_size]
+  added = offset else return score_group(query, group, format)
+  wide_scores_from(added.exact, query, group, format)
+}
+
+fn wide_scores(query: [Block], group: [u8], format: Format) -> Scores {
+  require group.size == query.size * packed_size(format) * group_size
+
+  wide_scores_from(Accumulator.new(), query, group, format)
+}
+
+// Each lane's total begins at `start`.
+simd fn wide_scores_from(
+  start: Accumulator,
+  query: [Block],
+  group: [u8],
+  format: Format,
+) -> Scores {
+  require group.size == query.size * packed_size(format) * group_size
+  proved require start.is_within(max_blocks)
+
+  claim every lane, score in result {
+    total = exact_total(lane_terms(query, group, lane, format), query.size)
+    identical(score, to_double(start.value() + total))
+  }
+
+  var totals = [start; group_size]
   for number, query_block in query {
     invariant every lane, total in totals {
-      total.value() == exact_total(lane_terms(query, group, lane, format), number)
+      total.value() == start.value() + exact_total(lane_terms(query, group, lane, format), number)
     }
 
-    invariant every total in totals { total.is_within(number) }
+    invariant every total in totals { total.is_within(max_blocks + number) }
 
     blocks = group.chunk(number, packed_size(format) * group_size)
     scales = blocks[..group_size]
