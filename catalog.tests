@@ -333,6 +333,28 @@ test "scores that tie without a mean can differ with one" {
   expect_hits(vectors, all_ones(), in_blocks([-huge, 0.0, 0.0]), [(2, 2.0)])
 }
 
+// Random values seldom come near a tie. These terms are small multiples of powers of two that are
+// about a double's width apart, and some of the mean's cancel the vector's.
+test "with a mean, totals that tie or cancel are rounded as the model does" (seed: u32) {
+  var rng = random.new(seed)
+  query = in_blocks([1.0; 4])
+  for _ in 0..10 {
+    own = tying_terms(edit rng, rng.below(4), rng.between(1, 2))
+    var added = tying_terms(edit rng, 0, 4)
+    for i in 0..rng.below(3) { added[i] = -own[i] }
+    (vector, mean) = (in_blocks(own), in_blocks(added))
+    score = model.dot_with_mean(query.decode(), vector.decode(), mean.decode())
+    expect_hits([vector], query, mean, [(1, score)])
+  }
+}
+
+// Four terms, each at one of `levels` heights from the `lowest` up.
+fn tying_terms(edit rng: random.Rng, lowest: Int, levels: Int) -> List<F64> {
+  List.filled_by(4, _ => {
+    F64(rng.between(-3, 3)).ldexp(53 * (lowest + rng.below(levels)) + rng.below(3) - 120)
+  })
+}
+
 test "with a mean, each search ranks the survivors as the model does" (
   seed: u32,
   changes: u8,

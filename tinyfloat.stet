@@ -23,7 +23,7 @@ import ./core/quantize {
 }
 import ./core/ranking
 import ./core/scan { score_group_with }
-import ./core/terms { Term, exact_total, is_double_total, terms_of }
+import ./core/terms { Term, estimate_of, exact_total, is_double_total, terms_of }
 
 // `:fp4`, `:fp6` or `:fp8`. Each can hold every value of the narrower ones.
 pub type Format = element.Format
@@ -293,6 +293,7 @@ fn Vector.offset_for(self, mean: Vector?) -> Offset? {
   claim (result is none) == (mean is none)
   claim if mean is some(vector) and result is some(offset) {
     offset.exact.value() == exact_dot(self, vector, @size)
+      and identical(offset.estimate, estimate_of(@terms_with(vector), block_count(@size)))
   }
 
   vector = try mean

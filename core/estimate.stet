@@ -23,6 +23,11 @@ pub inline fn Estimate.bounds(self) -> (F64, F64) {
   (@high + (@low - margin), @high + (@low + margin))
 }
 
+pub spec fn Estimate.rounds_to(self, score: F64) -> Bool {
+  (lower, upper) = @bounds()
+  lower == upper and identical(score, lower)
+}
+
 // Knuth's TwoSum, which gives the rounded sum and exactly what the rounding left out.
 inline fn two_sum(a: F64, b: F64) -> (F64, F64) {
   sum = a + b

@@ -1,16 +1,18 @@
 // What a mean adds to every score of a search, which is the query's dot product with it.
 
 import ./accumulator { Accumulator, to_double }
-import ./block { Block, codes_of, bytes_of_block, packed_size }
+import ./block { Block, codes_of, bytes_of_block, packed_size, unit_value }
 import ./element { Format }
+import ./estimate { Estimate }
 import ./products { sum_of_products }
-import ./terms { Term, exact_total, is_score, terms_of }
+import ./terms { Term, double_total, estimate_of, exact_total, fits_in_doubles, is_score, terms_of }
 
 // No vector has more blocks than this.
 pub const max_blocks = 1 << 51
 
-// It isn't rounded, since a score that it's added to may only be rounded once.
-pub type Offset { pub readonly exact: Accumulator }
+// It isn't rounded, since a score that it's added to may only be rounded once. The estimate is of
+// the same total, and is much faster to add.
+pub type Offset { pub readonly exact: Accumulator, pub readonly estimate: Estimate }
   claim @exact.is_within(max_blocks)
 
 // The mean is a packed vector in this format.
@@ -20,21 +22,27 @@ pub simd fn Offset.new(query: [Block], mean: [u8], format: Format) -> Offset {
   spec terms = terms_of(query, mean, format)
 
   claim result.exact.value() == exact_total(terms, query.size)
+  claim identical(result.estimate, estimate_of(terms, query.size))
 
-  var exact = Accumulator.new()
+  var exact = Accumulator.new(), estimate = Estimate.zero()
   for number, left in query {
     invariant exact.value() == exact_total(terms, number) and exact.is_within(number)
+    invariant identical(estimate, estimate_of(terms, number))
 
     right = Block.unpack(format, mean.chunk(number, packed_size(format)))
     prove right.codes == codes_of(bytes_of_block(mean, number, format))
-    exact.add(sum_of_products(left.codes, right.codes), left.scale, right.scale)
+    sum = sum_of_products(left.codes, right.codes)
+    exact.add(sum, left.scale, right.scale)
+    estimate = estimate.plus(F64(sum) * (unit_value(left.scale) * unit_value(right.scale)))
   }
 
-  Offset { exact }
+  Offset { exact, estimate }
 }
 
 // The score is the total of the terms and of any offset.
 pub spec fn is_score_with(score: F64, terms: [Term], offset: Offset?) -> Bool {
   added = offset else return is_score(score, terms)
   identical(score, to_double(added.exact.value() + exact_total(terms, terms.size)))
+    or (fits_in_doubles(terms)
+      and added.estimate.plus(double_total(terms, terms.size)).rounds_to(score))
 }

@@ -6,6 +6,7 @@ import ./accumulator { Accumulator, to_double }
 import ./block { Block, bytes_of_block, packed_size, unit_value }
 import ./digits { Sums, sums_of_products }
 import ./element { Format }
+import ./estimate { Estimate }
 import ./group { Lane, group_in, group_size, lane_of }
 import ./offset { Offset, is_score_with, max_blocks }
 import ./terms {
@@ -47,7 +48,29 @@ pub fn score_group_with(query: [Block], group: [u8], format: Format, offset: Off
   }
 
   added = offset else return score_group(query, group, format)
+  if narrow_scores(query, group, format) is some(totals)
+      and add_to_each(totals, added.estimate) is some(scores) {
+    return scores
+  }
+
   wide_scores_from(added.exact, query, group, format)
+}
+
+// Adds an offset to exact totals, and rounds each sum once. Returns none if one is so near a tie,
+// or so near zero, that the estimate can't say how it rounds.
+simd fn add_to_each(totals: Scores, offset: Estimate) -> Scores? {
+  claim if result is some(scores) {
+    every lane, score in scores { offset.plus(totals[lane]).rounds_to(score) }
+  }
+
+  var scores: Scores = [0.0; group_size], doubtful = 0
+  for lane in 0..group_size {
+    (lower, upper) = offset.plus(totals[lane]).bounds()
+    scores[lane] = lower
+    doubtful += Int(lower != upper)
+  }
+
+  if doubtful == 0 { scores } else { none }
 }
 
 fn wide_scores(query: [Block], group: [u8], format: Format) -> Scores {

@@ -1,5 +1,7 @@
+import arrays
+import random { Rng }
 import ./block { block_size }
-import ./group { write_lane }
+import ./group { read_lane, write_lane }
 
 // A block whose first element is one unit, under a scale.
 fn one_unit(scale: u8, is_negative: Bool = false) -> Block {
@@ -34,4 +36,22 @@ test "doubles are used for just as long as they're exact" {
 test "a block of zeros doesn't call for the wide accumulator, though its scale is the smallest" {
   group = group_with([Block { scale: 0, codes: [0; block_size] }, one_unit(whole)], 0)
   expect narrow_scores([one_unit(whole); 2], group, :fp8) is some(scores) and scores[0] == 1.0
+}
+
+// A mean's terms may be far apart, as when most of its dimensions are almost zero.
+test "an ordinary mean doesn't call for the wide accumulator, though no double holds its total" {
+  var rng = random.new(1)
+  for gap in 0..=120 {
+    query = List.filled_by(24, _ => random_block(edit rng, whole))
+    mean = List.filled_by(24, i => random_block(edit rng, whole - u8(i % 2 * gap)))
+    offset = Offset.new(query, read_lane(group_with(mean, 0), 0), :fp8)
+    group = group_with(List.filled_by(24, _ => random_block(edit rng, whole - 3)), gap % group_size)
+    totals = narrow_scores(query, group, :fp8) else panic("the vector's scales are all the same")
+    expect add_to_each(totals, offset.estimate)
+      == wide_scores_from(offset.exact, query, group, :fp8)
+  }
+}
+
+fn random_block(edit rng: Rng, scale: u8) -> Block {
+  Block { scale, codes: arrays.map([0; block_size], _ => u8(rng.below(256))) }
 }

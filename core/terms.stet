@@ -3,6 +3,7 @@
 import ./accumulator { to_double }
 import ./block { Block, block_size, bytes_of_block, codes_of, packed_size, unit_value }
 import ./element { Format }
+import ./estimate { Estimate }
 import ./products { defined_sum }
 
 // The sum of the products of two blocks' units, and their scales.
@@ -49,6 +50,12 @@ pub spec fn double_total(terms: [Term], count: Int) -> F64 {
 pub spec fn reach_of(terms: [Term], count: Int) -> F64 {
   last = terms.get(count - 1) else return 0.0
   reach_of(terms, count - 1) + last.value().abs()
+}
+
+// The total of the first `count` terms, as an estimate.
+pub spec fn estimate_of(terms: [Term], count: Int) -> Estimate {
+  last = terms.get(count - 1) else return Estimate.zero()
+  estimate_of(terms, count - 1).plus(last.value())
 }
 
 // The magnitudes add up to under 2^53 of the smallest unit, leaving out terms that are zero. Each
