@@ -42,6 +42,26 @@ fn time_search_among(catalog: Catalog, ids: [u64], query: Vector) {
   }
 }
 
+// One mean is like the vectors. The other has four large values and is otherwise almost zero, so no
+// double holds its dot product with the query.
+fn time_means(catalog: Catalog, ids: [u64], query: Vector) {
+  var rng = random.new(3)
+  even = List.filled_by(dimensions, _ => rng.normal())
+  uneven = List.filled_by(dimensions, i => if i % 200 == 0 { 20.0 } else { even[i] * 1e-17 })
+  for (label, values) in [("a mean", even), ("an uneven mean", uneven)] {
+    mean = pack(values, :fp8)
+    hits = timed("best 10 with {label}", () => catalog.best(query, 10, mean))
+    _ = timed(
+      "and among {ids.size.with_commas()}",
+      () => catalog.best_among(query, ids, 10, mean),
+      ids.size,
+    )
+    if hits.map(hit => hit.id) != catalog.best(query, 10).map(hit => hit.id) {
+      panic("a mean changed the order of the hits")
+    }
+  }
+}
+
 // Each step takes the ids in another random order.
 fn time_catalog(samples: [Vector], query: Vector, format: Format) {
   var rng = random.new(2), catalog = Catalog.new(dimensions, format)
@@ -56,6 +76,7 @@ fn time_catalog(samples: [Vector], query: Vector, format: Format) {
   _ = timed("best 10 in a catalog", () => catalog.best(query, 10))
   rng.shuffle(edit ids)
   for count in [100, vector_count / 2] { time_search_among(catalog, ids[..count], query) }
+  time_means(catalog, ids[..vector_count / 2], query)
 
   bytes = timed("to_bytes", () => catalog.to_bytes())
   catalog = timed("from_bytes", () => Catalog.from_bytes(bytes))

@@ -5,7 +5,7 @@ import codec
 import parallel
 import random
 import sha256 { sha256 }
-import tinyfloat { Catalog, CatalogHit, Collection, Format, Hit, pack }
+import tinyfloat { Catalog, CatalogHit, Collection, Format, Hit, Vector, pack }
 
 fn many_vectors(format: Format) {
   hay = pack(List.filled(40, -1.0), format)
@@ -31,6 +31,12 @@ fn long_vector() {
   var collection = Collection.new(values.size, :fp4)
   collection.push(vector)
   if collection.scores(vector) != [expected] { panic("a long vector's score is wrong") }
+
+  var catalog = Catalog.new(values.size, :fp4)
+  catalog.put(1, vector)
+  if catalog.best(vector, 1, vector) != [CatalogHit { id: 1, score: 2.0 * expected }] {
+    panic("a long mean's score is wrong")
+  }
 }
 
 // As the blocks' exponents spread out, the totals move from doubles to the wide accumulator.
@@ -55,6 +61,33 @@ fn varied_vectors(format: Format) -> List<u8> {
   }
 
   packed
+}
+
+// The mean's blocks spread out until its estimate drops bits. Vectors of whole blocks can be
+// joined, and then one `dot` gives the score of a vector and a mean together.
+fn varied_means(format: Format) {
+  var rng = random.new(4), catalog = Catalog.new(96, format)
+  vectors = List.filled_by(5000, _ => pack(List.filled_by(96, _ => rng.normal()), format))
+  for i, vector in vectors { catalog.put(u64(i), vector) }
+
+  for spread in 0..=60 by 5 {
+    query = pack(List.filled_by(96, _ => rng.normal()), :fp8)
+    mean = pack(List.filled_by(96, i => rng.normal().ldexp(30 - i / 32 * spread)), format)
+    twice = joined(query, query)
+    var hits = List.filled_by(vectors.size, i => {
+      CatalogHit { id: u64(i), score: twice.dot(joined(vectors[i], mean)) }
+    })
+
+    hits.sort_by(hit => (-hit.score, hit.id))
+    if catalog.best(query, hits.size, mean) != hits
+        or catalog.best_among(query, catalog.ids(), hits.size, mean) != hits {
+      panic("a score with a mean differs from dot's")
+    }
+  }
+}
+
+fn joined(first: Vector, second: Vector) -> Vector {
+  Vector.from_bytes(first.bytes() + second.bytes(), first.size + second.size, first.format)
 }
 
 // A test runs a parallel loop in order, so this is where several cores share a collection.
@@ -97,9 +130,15 @@ fn changing_catalog(format: Format) -> List<u8> {
     }
 
     hits.sort_by(hit => (-hit.score, hit.id))
+
+    // Each has a mean of its own, which is itself. These sums are too short to round.
+    shift = query.dot(query)
+    shifted = hits.map(hit => CatalogHit { ..hit, score: hit.score + shift })
     catalog.best(query, 2000) == hits[..2000]
       and loaded.best(query, 2000) == hits[..2000]
       and catalog.best_among(query, ids, ids.size) == hits
+      and catalog.best(query, 2000, query) == shifted[..2000]
+      and loaded.best_among(query, ids, 2000, query) == shifted[..2000]
   })
 
   if verdicts.has(false) { panic("wrong hits in a large catalog") }
@@ -109,6 +148,7 @@ fn changing_catalog(format: Format) -> List<u8> {
 fn main() {
   for format in Format.all {
     many_vectors(format)
+    varied_means(format)
     simultaneous_queries(format)
     Console.print(codec.hex(sha256(varied_vectors(format))))
     Console.print(codec.hex(sha256(changing_catalog(format))))
