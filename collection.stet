@@ -205,7 +205,7 @@ fn Collection.score_batch(self, query: [Block], offset: Offset?, start: Size, ed
   claim every i, score in scores { is_score_with(score, @terms_at(query, start + i), offset) }
 
   for at in 0..scores.size by group_size {
-    lanes = score_group_with(query, @group((start + at) / group_size), @format, offset)
+    lanes = @group_scores(query, offset, (start + at) / group_size)
     used = min(group_size, scores.size - at)
     scores[at..at + used].copy_from(lanes[..used])
   }
@@ -257,11 +257,23 @@ fn Collection.score_indexes(
     }
 
     if i == 0 or index / group_size != indexes[i - 1] / group_size {
-      lanes = score_group_with(query, @group(index / group_size), @format, offset)
+      lanes = @group_scores(query, offset, index / group_size)
     }
 
     scores[i] = lanes[index % group_size]
   }
+}
+
+fn Collection.group_scores(self, query: [Block], offset: Offset?, number: Size) -> Scores {
+  proved require number * group_size < @size, query.size == block_count(@dimensions)
+
+  claim never panics
+  claim every index in 0..@size {
+    index / group_size != number
+      or is_score_with(result[index % group_size], @terms_at(query, index), offset)
+  }
+
+  score_group_with(query, @group(number), @format, offset)
 }
 
 fn Collection.group(self, number: Size) -> [u8] { @groups.chunk(number, @bytes_per_group()) }

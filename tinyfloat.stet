@@ -22,7 +22,7 @@ import ./core/quantize {
   limit, quantize,
 }
 import ./core/ranking
-import ./core/scan { score_group_with }
+import ./core/scan { Scores, score_group_with }
 import ./core/terms { Term, estimate_of, exact_total, is_double_total, terms_of }
 
 // `:fp4`, `:fp6` or `:fp8`. Each can hold every value of the narrower ones.
