@@ -35,6 +35,8 @@ spec fn Catalog.has_score(self, id: u64, score: F64, query: Vector, offset: Offs
 
   @packed_under(id) is some(packed)
     and is_score_with(score, terms_of(query.blocks(), packed, @format()), offset)
+    and @held.position(id) is some(index)
+    and @vectors.has_score(index, score, query.blocks(), offset)
 }
 
 // Each hit is one of the ids, with its vector's score. An id that's held is only left out if there
@@ -194,6 +196,30 @@ pub fn Catalog.best_among(
   indexes = @indexes_of(ids)
   scores = @vectors.scores_at(query, query.offset_for(mean), indexes)
   best_hits(scores, count, i => @id_at(try indexes.get(i)))
+}
+
+// For one query and one mean, an id has the same score in both searches.
+pub proof fn both_searches_agree(
+  catalog: Catalog,
+  query: Vector,
+  mean: Vector?,
+  ids: [u64],
+  counts: (Size, Size),
+) {
+  require catalog.wrong_size(query, mean) is none
+
+  spec offset = query.offset_for(mean)
+
+  claim if ranking.has_no_nan(catalog.vectors.scores_with(query, offset))
+      and ranking.has_no_nan(catalog.vectors.scores_at(query, offset, catalog.indexes_of(ids)))
+      and catalog.best(query, counts.0, mean) returns of_all
+      and catalog.best_among(query, ids, counts.1, mean) returns of_some {
+    every first in of_all {
+      every second in of_some {
+        first.id != second.id or identical(first.score, second.score)
+      }
+    }
+  }
 }
 
 // The size that a search is refused for: the query's if that's wrong, and otherwise the mean's.

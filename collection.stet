@@ -124,12 +124,25 @@ spec fn Collection.terms_at(self, query: [Block], index: Int) -> [Term] {
   terms_of(query, @packed_at(index), @format)
 }
 
+// The score is right, and it's the very one that the vector's group gives, whoever asks.
+spec fn Collection.has_score(
+  self,
+  index: Int,
+  score: F64,
+  query: [Block],
+  offset: Offset?,
+) -> Bool {
+  require 0 <= index < @size, query.size == block_count(@dimensions)
+
+  is_score_with(score, @terms_at(query, index), offset)
+    and identical(score, @group_scores(query, offset, index / group_size)[index % group_size])
+}
+
 spec fn Collection.are_scores(self, scores: [F64], query: Vector, offset: Offset?) -> Bool {
   require query.size == @dimensions
 
-  scores.size == @size and every index, score in scores {
-    is_score_with(score, @terms_at(query.blocks(), index), offset)
-  }
+  scores.size == @size
+    and every index, score in scores { @has_score(index, score, query.blocks(), offset) }
 }
 
 // What `query.dot` gives for each vector, in order. The query can be in any format, and an fp8 one
@@ -202,7 +215,7 @@ fn Collection.score_batch(self, query: [Block], offset: Offset?, start: Size, ed
   proved require start + scores.size <= @size, query.size == block_count(@dimensions)
 
   claim never panics
-  claim every i, score in scores { is_score_with(score, @terms_at(query, start + i), offset) }
+  claim every i, score in scores { @has_score(start + i, score, query, offset) }
 
   for at in 0..scores.size by group_size {
     lanes = @group_scores(query, offset, (start + at) / group_size)
@@ -218,9 +231,7 @@ fn Collection.scores_at(self, query: Vector, offset: Offset?, indexes: [Size]) -
 
   claim never panics
   claim result.size == indexes.size
-  claim every i, score in result {
-    is_score_with(score, @terms_at(query.blocks(), indexes[i]), offset)
-  }
+  claim every i, score in result { @has_score(indexes[i], score, query.blocks(), offset) }
 
   blocks = query.blocks()
   var scores = List.filled(indexes.size, 0.0)
@@ -242,18 +253,16 @@ fn Collection.score_indexes(
   proved require every index in indexes { index < @size }
 
   claim never panics
-  claim every i, score in scores { is_score_with(score, @terms_at(query, indexes[i]), offset) }
+  claim every i, score in scores { @has_score(indexes[i], score, query, offset) }
 
   var lanes = [0.0; group_size]
   for i, index in indexes {
     // The scores so far are right, and `lanes` has those of the previous index's group.
-    invariant every done in 0..i {
-      is_score_with(scores[done], @terms_at(query, indexes[done]), offset)
-    }
+    invariant every done in 0..i { @has_score(indexes[done], scores[done], query, offset) }
 
     invariant i == 0 or every other in 0..@size {
       other / group_size != indexes[i - 1] / group_size
-        or is_score_with(lanes[other % group_size], @terms_at(query, other), offset)
+        or @has_score(other, lanes[other % group_size], query, offset)
     }
 
     if i == 0 or index / group_size != indexes[i - 1] / group_size {
