@@ -321,6 +321,12 @@ test "the smallest part of a mean can break a tie in rounding" {
   expect_hits([one], all_ones(), in_blocks([large, 2.0, -tiny]), [(1, large + 2.0)])
 }
 
+test "the smallest part of a mean is left when all else cancels" {
+  (huge, tiny) = (F64(1 << 60), F64(1).ldexp(-60))
+  (vector, mean) = (in_blocks([-huge, 0.0, 0.0, 0.0]), in_blocks([huge, 1.0, tiny, -1.0]))
+  expect_hits([vector], in_blocks([1.0; 4]), mean, [(1, tiny)])
+}
+
 test "scores that a mean makes equal go to the lower id" {
   huge = F64(1 << 60)
   vectors = [1.0, 2.0, 3.0].map(value => in_blocks([value, 0.0, 0.0]))

@@ -24,6 +24,12 @@ test "a dropped term does no harm away from a tie" {
   expect bounds_of([large, 1.25, 1e-30]) == (large + 2.0, large + 2.0)
 }
 
+test "a dropped term is still within the bounds once all the others have cancelled" {
+  tiny = each(1e-30, -1e-30)
+  (lower, upper) = bounds_of([large, 1.0, tiny, -large, -1.0])
+  expect lower <= tiny <= upper
+}
+
 test "a total of zero has no sign" {
   for terms in [[-0.0, -0.0], [-1.0, 1.0]] { expect bounds_of(terms).0.bits() == 0 }
 }
