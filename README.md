@@ -38,6 +38,28 @@ Pack a query as `:fp8` whatever the collection's format, since that takes no lon
 
 **If your vectors share a large offset, subtract their mean from each before you pack it, but not from your queries.** A large value sets its block's exponent, and the small ones beside it are lost. With 4 of 768 dimensions offset by 20 deviations, subtracting the mean took fp4's recall of the best ten from 5% to 75%. It shifts all of a query's true scores by the same amount, its dot product with the mean, so their order is kept. Subtract that same mean from any vector that you add later.
 
+A Catalog's searches can add that amount back, so that you can use a fixed cutoff, or merge the hits of catalogs that have different means. **Pack the mean first, and subtract its decoded values,** so that what's added back is what was taken away.
+
+```stet
+import search/tinyfloat { Catalog, pack }
+
+fn main() {
+  mean = pack([8.1, 7.95, 0.0], :fp8)
+  decoded = mean.decode()  // [8, 8, 0]
+
+  document = [9.0, 9.0, 0.0]
+  var catalog = Catalog.new(3, :fp4)
+  catalog.put(1, pack(List.filled_by(3, i => document[i] - decoded[i]), :fp4))
+
+  query = pack([1.0, 2.0, 0.25], :fp8)
+  for hit in catalog.best(query, 10, mean) {
+    Console.print("{hit.id}: {hit.score}")  // 1: 27, and without the mean it would be 1: 3
+  }
+}
+```
+
+The mean can be in any format. Its dot product with the query is added to each vector's exactly, and the total is rounded once. The catalog doesn't keep the mean, so save it yourself, and pass it to each search.
+
 ## A catalog
 A Collection only grows. A Catalog holds each vector under an id that you choose, which is any `u64`, and can be changed in place and saved whole.
 
@@ -72,6 +94,7 @@ fn main() {
 | `catalog.size()`, `catalog.ids()` | Count the vectors, and list their ids in rising order. |
 | `catalog.best(query, count)` | Returns the highest scores, each with its id in a `CatalogHit`. Of equal scores, the lower id comes first. |
 | `catalog.best_among(query, ids, count)` | Does the same for a list of ids, in any order. A repeated id counts once, and one that isn't held is ignored. |
+| `catalog.best(query, count, mean)`, `catalog.best_among(query, ids, count, mean)` | Do the same, with the query's dot product with the mean added to each score. They fail if the query's size is wrong, or else if the mean's is. |
 | `catalog.to_bytes()` | Returns the packed vectors, with 8 more bytes for each and 28 for the whole. A saved catalog, below, has the layout. |
 | `Catalog.from_bytes(bytes)` | Loads what `to_bytes` could have written. Other bytes fail with a `BadCatalog` that says what's wrong, before any of the catalog is built. |
 
@@ -88,7 +111,7 @@ Each has a sign, two exponent bits and a fraction, and no infinity or NaN. core/
 
 Two exponents are tried for a block: the smallest that clips nothing, and the one below it, which clips the largest values and loses less of the small ones. Their squared errors are compared exactly. A value that's too small for its block becomes zero.
 
-A dot product looks up integer products in a table, and adds each block's sum to a fixed-point accumulator of over 512 bits. A Collection does the lookups for 32 vectors at once, and only uses the wide accumulator when a double might not hold a total exactly.
+A dot product looks up integer products in a table, and adds each block's sum to a fixed-point accumulator of over 512 bits. A Collection does the lookups for 32 vectors at once, and only uses the wide accumulator when a double might not hold a total exactly. A mean's dot product is worked out once for a search, and added in a pair of doubles, or in the wide accumulator if those can't say how a total rounds.
 
 ## A saved catalog
 This is version 1 of the layout. Every number is unsigned and little-endian, and there are no gaps.
@@ -137,6 +160,8 @@ These are for a Catalog of the same vectors, with ids in random order, on four c
 | `to_bytes` | 1,100 | 1,400 | 1,600 |
 | `from_bytes` | 700 | 1,100 | 1,200 |
 
+A mean adds under 1 ns a vector, and up to a microsecond to each search. One that's made to put the totals right beside a tie in rounding sends them to the wide accumulator, at that speed.
+
 Picking the hits adds about 30 ns a vector at worst for the best 100, as when every score ties and the ids were put in falling order.
 
 `scores`, `best` and `best_among` use every idle core, but **only one in a server's request,** a worker or `tasks.isolated`, where Stet runs a parallel loop in order. To use more there, divide the vectors among several Collections, call `cores.map(parts, part => part.best(query, count))` and merge the hits.
@@ -165,7 +190,9 @@ Given enough memory, no input makes `pack`, `decode`, `exponents`, `dot`, `Vecto
 
 **A catalog**
 - It starts empty. `put` and `remove` change only their own id, and say whether it was held. `get` returns what was put, and `ids` and `size` give just what's held. `put` fails exactly when the size or the format is wrong, and then changes nothing.
-- Each search fails exactly when the query's size is wrong. Otherwise each hit has the score of the vector now under its id, as far as a Collection's scores are proved, and `best_among` only returns ids from its list. The hits are in order, none is repeated, and an id is only left out if as many as were asked for are ahead of it. This too supposes that no score is NaN.
+- Each search fails exactly when the query's size or the mean's is wrong, and for the query if both are. Otherwise each hit has the score of the vector now under its id, as far as a Collection's scores are proved, or with a mean as the next line says, and `best_among` only returns ids from its list. The hits are in order, none is repeated, and an id is only left out if as many as were asked for are ahead of it. This too supposes that no score is NaN.
+- With a mean, a score is either the exact sum of both dot products, converted once as `dot`'s is, or else what core/estimate.stet makes of the mean's terms and the vector's sum in doubles. It's only the second if that sum is within the limit above, and the estimate's two bounds are equal. The proof stops there. That the nearest double always lies between those bounds is only tested, by totals that tie or cancel.
+- For one query and one mean, an id has the same score in both searches, to the last bit, again supposing that no score is NaN.
 - `to_bytes` follows the layout above, and `Catalog.from_bytes` accepts exactly the bytes that do. Saved bytes that are cut short, run on or have one byte changed are refused. Which reason a refusal gives is only tested.
 - Whatever is saved loads with the same vectors, and whatever loads saves to the same bytes. Catalogs that hold the same vectors under the same ids save to the same bytes, whatever their pasts. That their scores agree to the last bit also rests on the sums in doubles, and so is only tested.
 
@@ -175,6 +202,7 @@ The claims about doubles share `power_of_two` and `unit_value` with the code. Th
 Most of these are compared with a slow model that uses integers of any size (core/model.tests).
 - No exponent that wasn't tried would give a block less squared error.
 - Repacking what `pack` made gives the same bytes, and not just the same values.
+- With a mean of zeros, a search gives just what it gives with none.
 - No decoded value or score is -0.0.
 - The failures' messages say what was wrong.
 - A removed vector leaves nothing for a search to scan, and its room is used again.
