@@ -26,7 +26,7 @@ test "a dropped term does no harm away from a tie" {
 
 test "a dropped term is still within the bounds once all the others have cancelled" {
   tiny = each(1e-30, -1e-30)
-  (lower, upper) = bounds_of([large, 1.0, tiny, -large, -1.0])
+  (lower, upper) = bounds_of([4.0 * large, 1.0, tiny, -1.0, -4.0 * large])
   expect lower <= tiny <= upper
 }
 
