@@ -76,6 +76,10 @@ simd fn add_to_each(totals: Scores, offset: Estimate) -> Scores? {
 fn wide_scores(query: [Block], group: [u8], format: Format) -> Scores {
   require group.size == query.size * packed_size(format) * group_size
 
+  claim every lane, score in result {
+    identical(score, to_double(exact_total(lane_terms(query, group, lane, format), query.size)))
+  }
+
   wide_scores_from(Accumulator.new(), query, group, format)
 }
 
