@@ -1,4 +1,3 @@
-import arrays
 import random { Rng }
 import ./block { block_size }
 import ./group { read_lane, write_lane }
@@ -53,5 +52,7 @@ test "an ordinary mean doesn't call for the wide accumulator, though no double h
 }
 
 fn random_block(edit rng: Rng, scale: u8) -> Block {
-  Block { scale, codes: arrays.map([0; block_size], _ => u8(rng.below(256))) }
+  var codes = [u8(0); block_size]
+  for edit code in codes { code = u8(rng.below(256)) }
+  Block { scale, codes }
 }
