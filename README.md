@@ -169,43 +169,52 @@ Picking the hits adds about 30 ns a vector at worst for the best 100, as when ev
 ## What's proved, and where each proof stops
 `stet prove --list-claims` prints the claims. Their lemmas are in proofs/ and core/proofs/.
 
-Given enough memory, no input makes `pack`, `decode`, `exponents`, `dot`, `Vector.from_bytes`, `get`, `ids`, `remove`, `scores`, `best` or `best_among` panic, or the checks that refuse a saved catalog. That's only tested for `push`, `put`, `to_bytes` and building a catalog from bytes that passed, which check their indexes and counts at run time.
+Given enough memory, no input makes `pack`, `decode`, `exponents`, `dot`, `Vector.from_bytes`, `get`, `ids`, `remove`, `scores`, `best` or `best_among` panic, or the checks that refuse a saved catalog. That's only tested for `push`, `put`, `to_bytes` and the rest of loading a catalog, which check their indexes and counts at run time.
 
 **Packing**
 - `pack` accepts exactly the values that its format can store, and a failure names the first that it can't, and why.
 - Each value is stored as the nearest that its block can hold, and a tie as the even one.
-- Each block gets one of the two exponents that are tried, and the other doesn't have less squared error. The proof stops at errors that differ by under 1e-8 × 4^e, where e is the lower exponent. Closer calls and exact ties are only tested.
+- Each block gets whichever of its two exponents gives less squared error. Ties and very close calls are only tested: those where the errors differ by under 1e-8 × 4^e, and e is the lower exponent.
 - Packing a vector's decoded values, in its own format or a wider one, succeeds and changes none of them. That includes a vector that was read from bytes.
 
 **Bytes**
-- Blocks are written and read as the layout in core/block.stet says, and `decode` and `exponents` return what the bytes hold.
-- `Vector.from_bytes` accepts exactly the bytes that have the right length and only zeros in their padding, and keeps them as they are. Every vector's own bytes are like that.
+- Blocks are written and read as the layout above says, and `decode` and `exponents` return what the bytes hold.
+- `Vector.from_bytes` accepts exactly the bytes that have the right length and only zeros in their padding, and keeps them as they are. It accepts every vector's own bytes.
+- `to_bytes` follows the layout, and `Catalog.from_bytes` accepts exactly the bytes that do. Saved bytes that are cut short, run on or have one byte changed are refused. Which reason a refusal gives is only tested.
+- A saved catalog loads with the same vectors, and whatever loads saves to the same bytes. Catalogs that hold the same vectors under the same ids save to the same bytes, whatever their pasts.
 
-**Scoring**
-- `dot` adds up the exact products of the stored values, and converts that total to a double once. It first shortens the total, which never changes the double that's nearest. The proof stops at the last two operations: that converting an i128 gives the nearest double, and that scaling it by a power of two is exact, are only tested.
+**Keeping vectors**
 - A Collection starts empty, with the dimensions and format that it was given. It keeps each vector that was pushed at its own index, and `get` returns it.
-- Each of a Collection's scores is either just what `dot` returns, or a sum in doubles of the same terms, one for each block. It's only the second if the terms' magnitudes add up to under 2^53 times the smallest power of two that scales a nonzero term. The proof stops there. That a double holds each term exactly, and that no such sum rounds, are facts of IEEE 754. They're only tested, by a `tested claim` and by vectors that cancel at that limit.
-- A Collection's `best` returns as many hits as were asked for, or every vector if there are fewer, in order, with ties going to the earlier one. It repeats none, and leaves out none that's better. The proof supposes that no score is NaN, which is only tested.
-- `dot`, `scores` and a Collection's `best` fail exactly when the sizes differ. `push` fails exactly when the size or the format is wrong, and then changes nothing. Each failure holds what was expected and what was found.
+- A Catalog starts empty too. `put` and `remove` change only their own id, and say whether it was held. `get` returns what was put, and `ids` and `size` give just what's held.
+- `push` and `put` fail exactly when the size or the format is wrong, and then change nothing.
 
-**A catalog**
-- It starts empty. `put` and `remove` change only their own id, and say whether it was held. `get` returns what was put, and `ids` and `size` give just what's held. `put` fails exactly when the size or the format is wrong, and then changes nothing.
-- Each search fails exactly when the query's size or the mean's is wrong, and for the query if both are. Otherwise each hit has the score of the vector now under its id, as far as a Collection's scores are proved, or with a mean as the next line says, and `best_among` only returns ids from its list. The hits are in order, none is repeated, and an id is only left out if as many as were asked for are ahead of it. This too supposes that no score is NaN.
-- With a mean, a score is either the exact sum of both dot products, converted once as `dot`'s is, or else what core/estimate.stet makes of the mean's terms and the vector's sum in doubles. It's only the second if that sum is within the limit above, and the estimate's two bounds are equal. The proof stops there. That the nearest double always lies between those bounds is only tested, by totals that tie or cancel.
-- For one query and one mean, an id has the same score in both searches, to the last bit, again supposing that no score is NaN.
-- `to_bytes` follows the layout above, and `Catalog.from_bytes` accepts exactly the bytes that do. Saved bytes that are cut short, run on or have one byte changed are refused. Which reason a refusal gives is only tested.
-- Whatever is saved loads with the same vectors, and whatever loads saves to the same bytes. Catalogs that hold the same vectors under the same ids save to the same bytes, whatever their pasts. That their scores agree to the last bit also rests on the sums in doubles, and so is only tested.
+**Scores**
 
-The claims about doubles share `power_of_two` and `unit_value` with the code. Those are tested for every exponent, as is the value of every code under every scale, and a product under every pair of scales.
+Every score should be the exact total, rounded once. How much of that is proved depends on the call.
+- `dot` adds up the exact products of the stored values, and converts that total to a double once.
+- `scores` and the searches work out the same exact sum for each block, of the vector now at that index or under that id. They add those up as `dot` does, or else by a shortcut in doubles, which **nearly all ordinary vectors take.**
+- Without a mean, the shortcut is only taken when the sums are small enough for a double's 53 bits. That it then loses nothing is only tested.
+- With a mean, **the shortcut's answer is only tested.** No proof checks the arithmetic that adds the mean, in core/estimate.stet. Where the shortcut isn't taken, both dot products are proved to be added exactly, and converted once.
+
+The proofs stop at the last step, which turns an exact total into a double. That this gives the nearest double is only tested. So are `power_of_two` and `unit_value`, which the claims about packing and scores share with the code. Tests try those for every exponent.
+
+The sums in core/digits.stet and core/products.stet have no overflow checks at run time, and are proved to give the exact totals.
+
+**Searches**
+
+The first three rules suppose that no score is NaN, which is only tested.
+- `best` and `best_among` return as many hits as were asked for, or all if there are fewer. Each has its own vector's score. None is repeated, and none that's better is left out. `best_among` only returns ids from its list.
+- The highest score comes first, and of equal scores, the lower index or id.
+- For one query and one mean, an id has the same score in both of a catalog's searches, to the last bit.
+- `dot`, `scores` and the searches fail exactly when a size is wrong, and say what was expected and what was found. If the query's and the mean's are both wrong, the failure is for the query.
 
 ## What else is only tested
 Most of these are compared with a slow model that uses integers of any size (core/model.tests).
 - No exponent that wasn't tried would give a block less squared error.
 - Repacking what `pack` made gives the same bytes, and not just the same values.
 - With a mean of zeros, a search gives just what it gives with none.
+- Catalogs that hold the same vectors give the same scores to the last bit, whatever their pasts.
 - No decoded value or score is -0.0.
 - The failures' messages say what was wrong.
 - A removed vector leaves nothing for a search to scan, and its room is used again.
 - The optimized build passes the same tests. With AVX-512 and without, it packs as a development build does, scores as `dot` does, and copes with a million vectors in a collection or a catalog, ten million values and several queries at once (test/optimized.sh).
-
-The wrapping sums in core/digits.stet and core/products.stet aren't checked at run time, and are proved to give the exact totals.
