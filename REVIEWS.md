@@ -47,3 +47,22 @@ The release also fails with `--thorough`, with `--fresh`, and against 7683101, f
 - Times for a million vectors, with patterned ids, all scores tied, every hit asked for, and means from 2^-100 to 2^120. Nothing blew up. An ordinary mean cost nothing measurable in `best`, and one that made the scores tie took under three times as long.
 - The README's three examples, which print what it says.
 - A slip in a copy of core/estimate.stet, which subtracted each term. All 203 claims were still proved, and 17 tests failed. README.md now says plainly that an ordinary score with a mean is only tested.
+
+## 2027-01-08, a second look, at 6519e81
+No new bug was found. The one above is still there, and also with the archive that `stet publish` writes.
+
+### For the owner to decide
+- **A program under `must not panic` can't use the package.** The README says that no input makes `pack`, `dot`, `get`, `remove`, `scores` or `best` panic, and none did. But such a caller's release is refused at each of them, as in "`pack` may panic … It reaches a call of `panic` at deps/search.tinyfloat/tinyfloat.stet:192". `must only panic explicitly` is no obstacle. Should the stricter callers be supported, or the README say so?
+- **`stet publish` passes, but reports `malformed-claim` errors,** at core/digits.stet:104, core/proofs/elements.stet:55 and 186, and core/proofs/repacking.stet:48. It says that, because of them, even a program that trusts the package has to prove the claims that it relies on. The package's own `stet release` passes. A small caller's fresh, thorough release took 75 s.
+- **In `shared_state`, each `put` takes about 90 ms,** with a million fp4 vectors of 768 values. Stet's guides send a server's changing state there, and say that each change copies any field that isn't a table or a queue. Changes through a plain `locked port` were quick. Should the README say how to keep a Catalog in a server?
+- **A few odd vectors slow the whole search.** Of a million vectors, one in 32 was given a block of noise near 1e-16, in place of normal values. `best` took 59 ms if those were spread evenly, and 17 ms if they were put together. With 64 values in place of 768, it was 22 ms and 3 ms. Loading puts them in order of id, so the fast catalog became the slow one after a save and a load, with the same hits. The README gives the slow speed, but only for when every total needs the wide accumulator.
+
+The first review says that a caller can't limit the memory for loading. It can, by `tasks.isolated`. With a `memory` limit of four times the file's size, a 10 MB file of one long vector was stopped before it took its 326 MB, and an ordinary one of 416 MB loaded.
+
+### What was tried
+- Releasing nine small callers that between them use the vector, collection and catalog calls, including saving and loading. Only the caller of a Collection's `best` failed. A catalog's caller was also released under `must be proved` and `must terminate`. Another proved its own claims, such as that `best_among` only gives allowed ids, and false ones were refused.
+- Vectors from bytes that `pack` would never write, with signed zeros, unused range, all-ones codes and any exponents. 140,000 scores and their order matched exact integers in Python, with a mean and without, and repacking changed no value. A plain build, a release, `--min`, JavaScript and Wasm all gave the same bits. ARM wasn't tried, since this toolchain lacks its runtime.
+- 200,000 saved catalogs written in Python. Most were damaged or forged, with zeroed tails, two files spliced, one inside another or a false header, and often a mended checksum. Loading accepted just the 61,834 that follow the README's layout, and each saved to the same bytes.
+- Four cores that put, removed, searched and saved at once through a `locked port`, a search past its task's deadline, and a search after another was stopped by a CPU limit. No score was wrong.
+- The README's advice to use `cores.map`, which in `tasks.isolated` took a search from 61 ms to 16 ms.
+- Times for sparse, binary, softmax and unevenly scaled vectors, with their own mean subtracted. Adding it back cost at most a fifth more. After 15 million puts and as many removals, neither those nor a search were slower.
