@@ -52,8 +52,8 @@ fn main() {
   catalog.put(1, pack(List.filled_by(3, i => document[i] - decoded[i]), :fp4))
 
   query = pack([1.0, 2.0, 0.25], :fp8)
-  for hit in catalog.best(query, 10, mean) {
-    Console.print("{hit.id}: {hit.score}")  // 1: 27, and without the mean it would be 1: 3
+  for hit in catalog.best(query, 10, mean) {  // Without the mean, the score would be 3.
+    Console.print("{hit.id}: {hit.score}")  // 1: 27
   }
 }
 ```
