@@ -26,3 +26,17 @@ release() {
   out/main >printed
   must diff shown printed
 }
+
+calls=$(sed -n 's/^pub fn call_\(.*\)() {$/\1/p' "$package/callers/each_call.stet")
+
+# Prints a program that makes just the named calls.
+calling() {
+  printf 'import tinyfloat\n\n'
+  for name in "$@"; do
+    sed -n "/^pub fn call_$name(/,/^$/p" "$package/callers/each_call.stet"
+  done
+
+  echo 'fn main() {'
+  printf '  call_%s()\n' "$@"
+  echo '}'
+}

@@ -10,3 +10,12 @@ done
 
 release <"$package/callers/collection.stet"
 release <"$package/callers/collection_and_catalog.stet"
+
+# If a program that makes every call has none of the package's claims to prove, nor does one that
+# makes fewer. A `proved require` in code that runs would be such a claim.
+calling $calls | release
+must stet prove -v
+if grep 'deps/search.tinyfloat/.*: proved' log; then
+  echo "every caller's release would have to prove those claims again"
+  exit 1
+fi
