@@ -40,3 +40,9 @@ calling() {
   printf '  call_%s()\n' "$@"
   echo '}'
 }
+
+# The same, for a program whose release has to rule out every panic.
+calling_without_panics() {
+  printf 'must not panic\n\n'
+  calling "$@"
+}
