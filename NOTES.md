@@ -1,7 +1,7 @@
 # Notes
 
 ## Open questions about the spec
-- **Is a score with a mean rounded once?** The ticket calls it one dot product plus another, and adding what two calls of `dot` return would round three times. Rule 1 decides: the two are added exactly, and only their total is rounded. So the score can differ from `query.dot(vector) + query.dot(mean)`, by a lot if the two nearly cancel.
+None.
 
 ## Rules that must always hold
 1. A score is the exact dot product of the stored values, rounded just once. With a mean, it's the exact sum of the query's dot products with the vector and with the mean, rounded just once.
@@ -14,6 +14,8 @@
 8. Whatever is saved loads, and whatever loads saves to the very same bytes.
 9. With a mean of zeros, a search gives just what it gives with none.
 10. For one query and one mean, an id has the same score in both searches.
+11. A caller can be released whichever calls it makes, and under `must not panic` too if it leaves out `push`. So code that runs has no `proved require`, which each caller would have to prove again.
+12. Each example in README.md can be released as a new project, and prints what it shows.
 
 ## Other rules
 - A value halfway between two elements is stored as the one whose last bit is 0.

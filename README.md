@@ -169,7 +169,9 @@ Picking the hits adds about 30 ns a vector at worst for the best 100, as when ev
 ## What's proved, and where each proof stops
 `stet prove --list-claims` prints the claims. Their lemmas are in proofs/ and core/proofs/.
 
-Given enough memory, no input makes `pack`, `decode`, `exponents`, `dot`, `Vector.from_bytes`, `get`, `ids`, `remove`, `scores`, `best` or `best_among` panic, or the checks that refuse a saved catalog. That's only tested for `push`, `put`, `to_bytes` and the rest of loading a catalog, which check their indexes and counts at run time.
+Given enough memory, no input makes `pack`, `decode`, `exponents`, `dot`, `get`, `ids`, `put`, `remove`, `scores`, `best`, `best_among`, `to_bytes` or either `from_bytes` panic.
+
+A program under `must not panic` can make **every call but a Collection's `push`,** which checks its count at run time. Such a program can keep its vectors in a Catalog. Its release proves the claims that it relies on again, which can take two minutes the first time. A caller that relies on none has none to prove.
 
 **Packing**
 - `pack` accepts exactly the values that its format can store, and a failure names the first that it can't, and why.
@@ -218,3 +220,4 @@ Most of these are compared with a slow model that uses integers of any size (cor
 - The failures' messages say what was wrong.
 - A removed vector leaves nothing for a search to scan, and its room is used again.
 - The optimized build passes the same tests. With AVX-512 and without, it packs as a development build does, scores as `dot` does, and copes with a million vectors in a collection or a catalog, ten million values and several queries at once (test/optimized.sh).
+- Callers can be released. test/callers.sh makes a new project of each example above, and of a program that makes every call, and checks what they print. slow/callers.sh, which the gate doesn't run, tries each call by itself, and under `must not panic` also each pair and all together.

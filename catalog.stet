@@ -110,6 +110,7 @@ pub fn Catalog.get(self, id: u64) -> Vector? {
 // Keeps a copy of a vector under an id. Returns true if that replaced another.
 pub fn Catalog.put(edit self, id: u64, vector: Vector) -> ignorable Bool
     fails WrongSize | WrongFormat {
+  claim never panics
   claim fails == (vector.size != @dimensions() or vector.format != @format())
   claim if fails { identical(self, old self) }
   claim if succeeds { result == ((old self).packed_under(id) is not none) }
@@ -253,19 +254,18 @@ fn Catalog.id_at(self, index: Size) -> u64? {
 }
 
 fn best_hits(scores: [F64], count: Size, id_at: pure fn(Size) -> u64?) -> List<CatalogHit> {
-  proved require ranking.has_ids(scores.size, id_at)
-  proved require every i in 0..scores.size {
+  spec is_rankable = ranking.can_be_ranked(scores, id_at) and every i in 0..scores.size {
     every j in 0..i { id_at(i) != id_at(j) }
   }
 
-  claim if ranking.has_no_nan(scores) { result.size <= count and are_in_order(result) }
-  claim if ranking.has_no_nan(scores) {
+  claim if is_rankable { result.size <= count and are_in_order(result) }
+  claim if is_rankable {
     every hit in result {
       any i, score in scores { hit.id == id_at(i) and identical(hit.score, score) }
     }
   }
 
-  claim if ranking.has_no_nan(scores) {
+  claim if is_rankable {
     every i, score in scores { id_at(i) is some(id) and is_placed(id, score, result, count) }
   }
 

@@ -162,7 +162,7 @@ pub fn Collection.scores(self, query: Vector) -> List<F64> fails WrongSize {
 }
 
 fn Collection.scores_with(self, query: Vector, offset: Offset?) -> List<F64> {
-  proved require query.size == @dimensions
+  require query.size == @dimensions
 
   claim never panics
   claim @are_scores(result, query, offset)
@@ -212,7 +212,7 @@ pub fn Collection.best(self, query: Vector, count: Size) -> List<Hit> fails Wron
 // Scores the vectors from index `start` on, until `scores` is full.
 fn Collection.score_batch(self, query: [Block], offset: Offset?, start: Size, edit scores: [F64]) {
   require start % group_size == 0
-  proved require start + scores.size <= @size, query.size == block_count(@dimensions)
+  require start + scores.size <= @size, query.size == block_count(@dimensions)
 
   claim never panics
   claim every i, score in scores { @has_score(start + i, score, query, offset) }
@@ -227,7 +227,7 @@ fn Collection.score_batch(self, query: [Block], offset: Offset?, start: Size, ed
 // The scores of the vectors at some indexes. Scoring a whole group costs about as much as reading
 // one vector out of it, so this scores each group that they touch, and just once if they're sorted.
 fn Collection.scores_at(self, query: Vector, offset: Offset?, indexes: [Size]) -> List<F64> {
-  proved require query.size == @dimensions, every index in indexes { index < @size }
+  require query.size == @dimensions, every index in indexes { index < @size }
 
   claim never panics
   claim result.size == indexes.size
@@ -249,8 +249,8 @@ fn Collection.score_indexes(
   indexes: [Size],
   edit scores: [F64],
 ) {
-  proved require scores.size == indexes.size, query.size == block_count(@dimensions)
-  proved require every index in indexes { index < @size }
+  require scores.size == indexes.size, query.size == block_count(@dimensions)
+  require every index in indexes { index < @size }
 
   claim never panics
   claim every i, score in scores { @has_score(indexes[i], score, query, offset) }
@@ -274,7 +274,7 @@ fn Collection.score_indexes(
 }
 
 fn Collection.group_scores(self, query: [Block], offset: Offset?, number: Size) -> Scores {
-  proved require number * group_size < @size, query.size == block_count(@dimensions)
+  require number * group_size < @size, query.size == block_count(@dimensions)
 
   claim never panics
   claim every index in 0..@size {

@@ -91,12 +91,19 @@ spec fn Catalog.is_saved_as(self, bytes: [u8]) -> Bool {
   @header().begins(bytes) and @has_entries(entries_in(bytes)) and has_checksum(bytes)
 }
 
+fn Header.has_length(self, entries: [u8]) -> Bool {
+  claim result == @fits(entries)
+
+  entries.size == i128(@count) * entry_size(@dimensions, @format)
+}
+
 fn Catalog.header(self) -> Header {
   Header { format: @format(), dimensions: @dimensions(), count: @size() }
 }
 
 // The whole catalog, for `Catalog.from_bytes`. Catalogs that hold the same give the same bytes.
 pub fn Catalog.to_bytes(self) -> List<u8> {
+  claim never panics
   claim @is_saved_as(result)
 
   end = header_size + @size() * entry_size(@dimensions(), @format())
@@ -121,7 +128,7 @@ fn Header.write(self, edit bytes: [u8]) {
 
 // This goes by index, and not by id, which would fetch a whole group from memory for each vector.
 fn Catalog.write_entries(self, edit entries: [u8]) {
-  proved require @header().fits(entries)
+  require @header().has_length(entries)
 
   claim @has_entries(entries)
 
@@ -143,7 +150,7 @@ fn Catalog.write_entries(self, edit entries: [u8]) {
 }
 
 fn Header.write_entry(self, edit entries: [u8], place: Size, id: u64, packed: [u8]) {
-  proved require @fits(entries), place < @count, packed.size == byte_size(@dimensions, @format)
+  require @has_length(entries), place < @count, packed.size == byte_size(@dimensions, @format)
 
   claim @id_in(entries, place) == id and @packed_in(entries, place) == packed
   claim every other in 0..@count {
@@ -191,6 +198,7 @@ BadCatalog is Shown {
 
 // Reads what `to_bytes` returned, and refuses any bytes that it couldn't have.
 pub fn Catalog.from_bytes(bytes: [u8]) -> Catalog fails BadCatalog {
+  claim never panics
   claim succeeds == any header: Header { header.describes(bytes) }
   claim if succeeds { result.is_saved_as(bytes) }
 
@@ -238,7 +246,7 @@ fn checked_header(bytes: [u8]) -> Header fails BadCatalog {
 }
 
 fn Header.check_entries(self, entries: [u8]) fails BadCatalog {
-  proved require @fits(entries)
+  require @has_length(entries)
 
   claim never panics
   claim succeeds == @are_valid(entries)
@@ -251,47 +259,58 @@ fn Header.check_entries(self, entries: [u8]) fails BadCatalog {
       if id < previous { fail :id_out_of_order(id) }
     }
 
-    _ = Vector.from_bytes(@packed_at(entries, place), @dimensions, @format) catch _ {
-      fail :nonzero_padding(id)
-    }
+    _ = @vector_at(entries, place)
   }
 }
 
-fn Header.read_entries(self, entries: [u8]) -> Catalog {
-  proved require @are_valid(entries)
+fn Header.read_entries(self, entries: [u8]) -> Catalog fails BadCatalog {
+  require @has_length(entries)
 
-  claim result.header() == self and result.has_entries(entries)
+  claim if @are_valid(entries) {
+    succeeds and result.header() == self and result.has_entries(entries)
+  }
 
   var catalog = Catalog.new(@dimensions, @format)
   for place in 0..@count {
-    invariant catalog.header() == Header { ..self, count: place }
-    invariant every done in 0..place {
+    invariant if @are_valid(entries) { catalog.header() == Header { ..self, count: place } }
+    invariant not @are_valid(entries) or every done in 0..place {
       catalog.held.key_at(done) == @id_in(entries, done)
         and catalog.packed_under(@id_in(entries, done)) == @packed_in(entries, done)
     }
 
-    proof earlier_ids_are_lower(self, entries, place)
-    prove catalog.held.position(@id_in(entries, place)) is none
-    vector = Vector { format: @format, size: @dimensions, packed: @packed_at(entries, place) }
+    proof if @are_valid(entries) {
+      earlier_ids_are_lower(self, entries, place)
+      prove catalog.held.position(@id_in(entries, place)) is none
+    }
+
+    vector = @vector_at(entries, place)
     _ = catalog.put(@id_at(entries, place), vector) catch _ {
       panic("the vector has the catalog's size and format")
     }
   }
 
-  prove catalog.ids() == catalog.held.keys()
+  prove if @are_valid(entries) { catalog.ids() == catalog.held.keys() }
   catalog
 }
 
 fn Header.id_at(self, entries: [u8], place: Size) -> u64 {
-  proved require @fits(entries), place < @count
+  require @has_length(entries), place < @count
 
   claim result == @id_in(entries, place)
 
   entries.chunk(place, entry_size(@dimensions, @format)).load_le64(0)
 }
 
+fn Header.vector_at(self, entries: [u8], place: Size) -> Vector fails BadCatalog {
+  require @has_length(entries), place < @count
+
+  Vector.from_bytes(@packed_at(entries, place), @dimensions, @format) catch _ {
+    fail :nonzero_padding(@id_at(entries, place))
+  }
+}
+
 fn Header.packed_at(self, entries: [u8], place: Size) -> [u8] {
-  proved require @fits(entries), place < @count
+  require @has_length(entries), place < @count
 
   claim result == @packed_in(entries, place)
 

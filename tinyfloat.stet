@@ -133,7 +133,11 @@ pub fn pack(values: [F64], format: Format) -> Vector fails BadValue {
       is_quantized(bytes_of_block(packed, done, format), padded_block(values, done), format)
     }
 
-    block = quantize(padded_block(values, number), format) else fail first_bad_value(values, format)
+    block = quantize(padded_block(values, number), format) else {
+      problem = first_bad_value(values, format) else panic("only a bad value is refused")
+      fail problem
+    }
+
     block.pack(format, edit packed.chunk(number, packed_size(format)))
   }
 
@@ -178,18 +182,17 @@ spec fn is_first_bad_value(problem: BadValue, values: [F64], format: Format) -> 
   }
 }
 
-fn first_bad_value(values: [F64], format: Format) -> BadValue {
-  proved require any value in values { not is_storable(value, format) }
-
+fn first_bad_value(values: [F64], format: Format) -> BadValue? {
   claim never panics
-  claim is_first_bad_value(result, values, format)
+  claim (result is none) == every value in values { is_storable(value, format) }
+  claim if result is some(problem) { is_first_bad_value(problem, values, format) }
 
   for index, value in values {
     if not value.is_finite() { return :not_finite(index) }
     if value.abs() > limit(format) { return :too_large(index) }
   }
 
-  panic("a block is only refused for a bad value")
+  none
 }
 
 spec fn Vector.decodes_to(self, values: [F64]) -> Bool {
@@ -287,7 +290,7 @@ spec fn Vector.terms_with(self, other: Vector) -> [Term] {
 
 // What a mean adds to each of this query's scores.
 fn Vector.offset_for(self, mean: Vector?) -> Offset? {
-  proved require if mean is some(vector) { vector.size == @size }
+  require if mean is some(vector) { vector.size == @size }
 
   claim never panics
   claim (result is none) == (mean is none)

@@ -15,9 +15,6 @@ const limb_count = 16
 // The most that one term adds to a limb, which is an i32 shifted by under 32 bits.
 const largest_term = 1 << 62
 
-// No list is longer than this.
-const max_terms = 1 << 56
-
 // The total's lowest bit is the product of two units under the smallest scale.
 const lowest_exponent = 2 * (unit_exponent - scale_bias)
 
@@ -31,6 +28,9 @@ pub spec fn Accumulator.value(self) -> Int { value_of(@limbs, limb_count) }
 pub spec fn Accumulator.is_within(self, terms: Int) -> Bool {
   every limb in @limbs { -terms * largest_term <= limb <= terms * largest_term }
 }
+
+// Adding a term or a carry to the limb can't overflow.
+inline fn has_room(limb: i128) -> Bool { -(1 << 126) <= limb < 1 << 126 }
 
 // What the first `count` limbs are worth.
 spec fn value_of(limbs: Limbs, count: Int) -> Int {
@@ -56,7 +56,7 @@ pub fn Accumulator.new() -> Accumulator {
 
 // Adds a sum of products of units, from two blocks that have these scales.
 pub fn Accumulator.add(edit self, sum: i32, left_scale: u8, right_scale: u8) {
-  proved require @is_within(max_terms)
+  require has_room(@limbs[(left_scale + right_scale) / limb_bits])
 
   claim never panics
   claim @value() == (old self).value() + sum * (1 << (left_scale + right_scale))
@@ -124,7 +124,7 @@ pub proof fn shortening_keeps_the_nearest(total: Int, significand: Int, exponent
 
 // The nearest double to the total, or of two, the even one. Every total is well inside their range.
 pub fn Accumulator.rounded(self) -> F64 {
-  proved require @is_within(max_terms)
+  require every limb in @limbs { has_room(limb) }
 
   claim never panics
   claim identical(result, to_double(@value()))

@@ -71,6 +71,7 @@ pub inline fn sums_of_products(query: Codes, blocks: [u8], format: Format) -> Su
     }
 
     tails = rows(blocks, tail_start(tail), tail_size)
+    proof rows_have_the_digits(blocks, heads, tails, tail)
     lower = digit_sums(query, proof_only(Digits { blocks, place: tail + 1 }), (i, lane) => {
       pair = heads[i * group_size + lane]
       bits = tails[i % tail_size * group_size + lane] >> (i / tail_size * 2)
@@ -101,17 +102,19 @@ inline fn digit_sums(
   digits: ProofOnly<Digits>,
   digits_at: fn(Int, Int) -> (u8, u8),
 ) -> Sums {
-  proved require every i in 0..16 {
+  spec has_digits = every i in 0..16 {
     every lane in 0..group_size {
       digits_at(i, lane) == (digits.at(i, lane), digits.at(i + 16, lane))
     }
   }
 
-  claim every lane in 0..group_size { result[lane] == digits.sum(query, lane, 16) }
+  claim if has_digits {
+    every lane in 0..group_size { result[lane] == digits.sum(query, lane, 16) }
+  }
 
   var lows = [u16(0); group_size], highs = [u16(0); group_size]
   for i in 0..16 {
-    invariant every lane in 0..group_size {
+    invariant not has_digits or every lane in 0..group_size {
       lows[lane] <= 255 * i
         and highs[lane] <= 255 * i
         and highs[lane] * high_weight + lows[lane]
@@ -124,7 +127,7 @@ inline fn digit_sums(
     Products { low: second_low, high: second_high } = products_by_code[query[i + 16]]
     var low: Row = [0; group_size], high: Row = [0; group_size]
     for lane in 0..group_size {
-      invariant every done in 0..lane {
+      invariant not has_digits or every done in 0..lane {
         high[done] * high_weight + low[done]
           == pair_sum(query, lane_of(digits.blocks, done), digits.place, i) + 2 * product_bias
       }

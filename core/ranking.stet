@@ -41,8 +41,12 @@ pub spec fn has_no_nan(scores: [F64]) -> Bool {
   every score in scores { not score.is_nan() }
 }
 
-pub spec fn has_ids(size: Int, id_at: fn(Size) -> u64?) -> Bool {
+spec fn has_ids(size: Int, id_at: fn(Size) -> u64?) -> Bool {
   every index in 0..size { id_at(index) is not none }
+}
+
+pub spec fn can_be_ranked(scores: [F64], id_at: fn(Size) -> u64?) -> Bool {
+  has_no_nan(scores) and has_ids(scores.size, id_at)
 }
 
 pub spec fn is_ranking(hits: [Hit], scores: [F64], count: Int, id_at: fn(Size) -> u64?) -> Bool {
@@ -54,41 +58,41 @@ pub spec fn is_ranking(hits: [Hit], scores: [F64], count: Int, id_at: fn(Size) -
 // The `count` highest scores, from the highest. Of equal scores, the one with the lower id comes
 // first.
 pub fn highest(scores: [F64], count: Size, id_at: pure fn(Size) -> u64?) -> List<Hit> {
-  proved require has_ids(scores.size, id_at)
+  spec is_rankable = can_be_ranked(scores, id_at)
 
   claim every hit in result { hit.index < scores.size }
-  claim if has_no_nan(scores) { is_ranking(result, scores, count, id_at) }
+  claim if is_rankable { is_ranking(result, scores, count, id_at) }
 
   var kept = Heap<Hit>()
   for index, score in scores {
     invariant every hit in kept.items() { hit.index < index }
-    invariant if has_no_nan(scores) {
+    invariant if is_rankable {
       are_best(kept.items(), scores, index, count, id_at)
         and is_heap(kept.items(), (a, b) => is_worse(a, b, id_at))
     }
 
     spec (before, next) = (kept.items(), Hit { index, score })
-    proof if has_no_nan(scores) { heap_is_in_order(before, next, id_at) }
+    proof if is_rankable { heap_is_in_order(before, next, id_at) }
     if kept.size < count {
       kept.push(Hit { index, score }, (a, b) => is_worse(a, b, id_at))
-      proof if has_no_nan(scores) { adds_a_hit(before, kept.items(), next, scores, count, id_at) }
+      proof if is_rankable { adds_a_hit(before, kept.items(), next, scores, count, id_at) }
     } else if kept.peek() is some(worst)
         and score >= worst.score
         and is_worse(worst, Hit { index, score }, id_at) {
       kept.replace_first(Hit { index, score }, (a, b) => is_worse(a, b, id_at))
-      proof if has_no_nan(scores) {
+      proof if is_rankable {
         replaces_a_hit(before, kept.items(), next, scores, count, id_at)
       }
     }
 
-    proof if has_no_nan(scores) { skips_a_hit(before, next, scores, count, id_at) }
+    proof if is_rankable { skips_a_hit(before, next, scores, count, id_at) }
   }
 
   var hits = kept.into_list()
   spec unsorted = hits
-  proof if has_no_nan(scores) { hits_can_be_sorted(hits, scores, count, id_at) }
+  proof if is_rankable { hits_can_be_sorted(hits, scores, count, id_at) }
   hits.sort_with((a, b) => is_worse(b, a, id_at))
-  proof if has_no_nan(scores) { sorting_ranks_them(unsorted, hits, scores, count, id_at) }
+  proof if is_rankable { sorting_ranks_them(unsorted, hits, scores, count, id_at) }
 
   hits
 }

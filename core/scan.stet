@@ -91,7 +91,6 @@ simd fn wide_scores_from(
   format: Format,
 ) -> Scores {
   require group.size == query.size * packed_size(format) * group_size
-  proved require start.is_within(max_blocks)
 
   claim every lane, score in result {
     total = exact_total(lane_terms(query, group, lane, format), query.size)
@@ -104,7 +103,9 @@ simd fn wide_scores_from(
       total.value() == start.value() + exact_total(lane_terms(query, group, lane, format), number)
     }
 
-    invariant every total in totals { total.is_within(max_blocks + number) }
+    invariant if start.is_within(max_blocks) {
+      every total in totals { total.is_within(max_blocks + number) }
+    }
 
     blocks = group.chunk(number, packed_size(format) * group_size)
     scales = blocks[..group_size]

@@ -27,6 +27,23 @@ spec fn digit_of(code: u8, place: Int) -> u8 {
   }
 }
 
+proof fn rows_have_the_digits(blocks: [u8], heads: [u8], tails: [u8], tail: Int) {
+  require 0 <= tail < 2, blocks.size >= (25 + 8 * tail) * group_size
+  require heads == blocks[group_size..17 * group_size]
+  require tails == blocks[(17 + 8 * tail) * group_size..(25 + 8 * tail) * group_size]
+
+  spec digits = Digits { blocks, place: tail + 1 }
+
+  claim every i in 0..16 {
+    every lane in 0..group_size {
+      pair = heads[i * group_size + lane]
+      bits = tails[i % tail_size * group_size + lane] >> (i / tail_size * 2)
+      tail_digit(pair, bits) == digits.at(i, lane)
+        and tail_digit(pair >> 4, bits >> 4) == digits.at(i + 16, lane)
+    }
+  }
+}
+
 spec fn digit_product(code: u8, digit: u8) -> Int {
   opaque
 
