@@ -259,16 +259,16 @@ fn Header.check_entries(self, entries: [u8]) fails BadCatalog {
       if id < previous { fail :id_out_of_order(id) }
     }
 
-    _ = @vector_at(entries, place)
+    check_padding(@packed_at(entries, place), @dimensions, @format) catch _ {
+      fail :nonzero_padding(id)
+    }
   }
 }
 
-fn Header.read_entries(self, entries: [u8]) -> Catalog fails BadCatalog {
+fn Header.read_entries(self, entries: [u8]) -> Catalog {
   require @has_length(entries)
 
-  claim if @are_valid(entries) {
-    succeeds and result.header() == self and result.has_entries(entries)
-  }
+  claim if @are_valid(entries) { result.header() == self and result.has_entries(entries) }
 
   var catalog = Catalog.new(@dimensions, @format)
   for place in 0..@count {
@@ -283,7 +283,10 @@ fn Header.read_entries(self, entries: [u8]) -> Catalog fails BadCatalog {
       prove catalog.held.position(@id_in(entries, place)) is none
     }
 
-    vector = @vector_at(entries, place)
+    vector = Vector.from_bytes(@packed_at(entries, place), @dimensions, @format) catch _ {
+      panic("the entries have been checked")
+    }
+
     _ = catalog.put(@id_at(entries, place), vector) catch _ {
       panic("the vector has the catalog's size and format")
     }
@@ -299,14 +302,6 @@ fn Header.id_at(self, entries: [u8], place: Size) -> u64 {
   claim result == @id_in(entries, place)
 
   entries.chunk(place, entry_size(@dimensions, @format)).load_le64(0)
-}
-
-fn Header.vector_at(self, entries: [u8], place: Size) -> Vector fails BadCatalog {
-  require @has_length(entries), place < @count
-
-  Vector.from_bytes(@packed_at(entries, place), @dimensions, @format) catch _ {
-    fail :nonzero_padding(@id_at(entries, place))
-  }
 }
 
 fn Header.packed_at(self, entries: [u8], place: Size) -> [u8] {

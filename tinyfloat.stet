@@ -323,8 +323,16 @@ pub fn Vector.from_bytes(bytes: [u8], size: Size, format: Format) -> Vector fail
   }
 
   if bytes.size != byte_size(size, format) { fail :wrong_length(byte_size(size, format)) }
+  check_padding(bytes, size, format)
+  Vector { format, size, packed: bytes }
+}
 
-  // A dot product takes whole blocks, so it would count a value in the padding.
+// A dot product takes whole blocks, so it would count a value in the padding.
+fn check_padding(bytes: [u8], size: Size, format: Format) fails BadBytes {
+  require bytes.size == byte_size(size, format)
+
+  claim if has_zero_padding(bytes, size, format) { succeeds } else { fails :nonzero_padding }
+
   used = size % block_size
   if used > 0 {
     last = Block.unpack(format, bytes.chunk(size / block_size, packed_size(format)))
@@ -336,10 +344,8 @@ pub fn Vector.from_bytes(bytes: [u8], size: Size, format: Format) -> Vector fail
       }
     }
 
-    if last.codes[used..].any(code => code != 0) { fail :nonzero_padding }
+    if last.codes[used..] != [u8(0); block_size][used..] { fail :nonzero_padding }
   }
-
-  Vector { format, size, packed: bytes }
 }
 
 fn Vector.check_size(self, expected: Size) fails WrongSize {

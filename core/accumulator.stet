@@ -56,15 +56,20 @@ pub fn Accumulator.new() -> Accumulator {
 
 // Adds a sum of products of units, from two blocks that have these scales.
 pub fn Accumulator.add(edit self, sum: i32, left_scale: u8, right_scale: u8) {
-  require has_room(@limbs[(left_scale + right_scale) / limb_bits])
+  require has_room(@limbs[limb_for(left_scale, right_scale)])
 
   claim never panics
   claim @value() == (old self).value() + sum * (1 << (left_scale + right_scale))
   claim every i, limb in @limbs { -largest_term <= limb - (old @limbs)[i] <= largest_term }
 
-  shift = Int(left_scale) + Int(right_scale)
-  @limbs[shift / limb_bits] += Int(sum) * (1 << (shift % limb_bits))
-  proof one_limb_changed(old @limbs, @limbs, shift / limb_bits, limb_count)
+  at = limb_for(left_scale, right_scale)
+  term = Int(sum) * (1 << ((Int(left_scale) + Int(right_scale)) % limb_bits))
+  @limbs[at] += term
+  proof one_limb_changed(old @limbs, @limbs, at, limb_count)
+}
+
+inline fn limb_for(left_scale: u8, right_scale: u8) -> Int {
+  (Int(left_scale) + Int(right_scale)) / limb_bits
 }
 
 // The double for a total, which is a multiple of 2^-264. Only the conversion rounds, and
