@@ -301,8 +301,8 @@ fn expect_hits(vectors: [Vector], query: Vector, mean: Vector, expected: [(u64, 
 }
 
 // Each term gets a block of its own.
-fn in_blocks(terms: [F64]) -> Vector {
-  pack(terms.flat_map(term => [term] + List.filled(31, 0.0)), :fp4)
+fn in_blocks(terms: [F64], format: Format = :fp4) -> Vector {
+  pack(terms.flat_map(term => [term] + List.filled(31, 0.0)), format)
 }
 
 test "neither dot product is rounded before they're added" {
@@ -337,6 +337,34 @@ test "scores that tie without a mean can differ with one" {
   huge = F64(1 << 60)
   vectors = [1.0, 2.0].map(value => in_blocks([huge, value, 0.0]))
   expect_hits(vectors, all_ones(), in_blocks([-huge, 0.0, 0.0]), [(2, 2.0)])
+}
+
+test "a few odd vectors among ordinary ones have the same scores in any order" {
+  (large, huge) = (F64(1 << 53), F64(1 << 60))
+  var entries = List.filled_by(40, i => {
+    terms = match i + 1 {
+      7 => [huge, 1.0, -huge]
+      8 => [large, 1.0, 1.0 / huge]
+      35 => [large, 1.0, -1.0 / huge]
+      else => [0.5, 0.0, 0.0]
+    }
+
+    (u64(i + 1), in_blocks(terms))
+  })
+
+  var rng = random.new(1)
+  for _ in 0..each(0..4) { rng.shuffle(edit entries) }
+  (first, query) = (catalog_of(entries, 96, :fp4), all_ones())
+  for catalog in [first, reloaded(first)] {
+    expect pairs(catalog.best(query, 5))
+      == [(8, large + 2.0), (35, large), (7, 1.0), (1, 0.5), (2, 0.5)]
+    expect pairs(catalog.best_among(query, [40, 35, 7, 6], 5))
+      == [(35, large), (7, 1.0), (6, 0.5), (40, 0.5)]
+    expect pairs(catalog.best(query, 5, in_blocks([0.0, 2.0, 0.0], :fp8)))
+      == [(8, large + 4.0), (35, large + 2.0), (7, 3.0), (1, 2.5), (2, 2.5)]
+    expect pairs(catalog.best(query, 3, in_blocks([-large, 0.0, 0.0], :fp8)))
+      == [(8, 1.0), (35, 1.0), (7, 1.0 - large)]
+  }
 }
 
 // Random values seldom come near a tie. These terms are small multiples of powers of two that are
