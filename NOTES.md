@@ -16,6 +16,7 @@ None.
 10. For one query and one mean, an id has the same score in both searches.
 11. A caller can be released whichever calls it makes, and under `must not panic` too if it leaves out `push`. So code that runs has no `proved require`, which each caller would have to prove again.
 12. Each example in README.md can be released as a new project, and prints what it shows.
+13. A vector's score never depends on which vectors are kept beside it, and nor does whether it needs the wide accumulator. A search takes at most about twice as long when those that need it are spread out as when they're together.
 
 ## Other rules
 - A value halfway between two elements is stored as the one whose last bit is 0.

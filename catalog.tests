@@ -382,6 +382,22 @@ test "with a mean, totals that tie or cancel are rounded as the model does" (see
   }
 }
 
+// Some of these fit in doubles, some don't, and some only until the mean is added.
+test "a vector has its own score, whatever mix is kept beside it" (seed: u32) {
+  var rng = random.new(seed)
+  (query, mean) = (in_blocks([1.0; 4]), in_blocks(tying_terms(edit rng, 0, 4)))
+  entries = List.filled_by(35, id => {
+    (u64(id), in_blocks(tying_terms(edit rng, rng.below(4), rng.between(1, 2))))
+  })
+
+  catalog = catalog_of(entries, query.size, :fp4)
+  expect pairs(catalog.best(query, entries.size)) == ranked(entries, query)
+  for hit in catalog.best(query, entries.size, mean) {
+    both = Vector.from_bytes(entries[Int(hit.id)].1.bytes() + mean.bytes(), 2 * query.size, :fp4)
+    expect hit.score.bits() == in_blocks([1.0; 8]).dot(both).bits()
+  }
+}
+
 // Four terms, each at one of `levels` heights from the `lowest` up.
 fn tying_terms(edit rng: random.Rng, lowest: Int, levels: Int) -> List<F64> {
   List.filled_by(4, _ => {

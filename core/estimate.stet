@@ -23,9 +23,10 @@ pub inline fn Estimate.bounds(self) -> (F64, F64) {
   (@high + (@low - margin), @high + (@low + margin))
 }
 
+pub spec fn Estimate.is_sure(self) -> Bool { @bounds().0 == @bounds().1 }
+
 pub spec fn Estimate.rounds_to(self, score: F64) -> Bool {
-  (lower, upper) = @bounds()
-  lower == upper and identical(score, lower)
+  @is_sure() and identical(score, @bounds().0)
 }
 
 // Knuth's TwoSum, which gives the rounded sum and exactly what the rounding left out.

@@ -42,7 +42,7 @@ pub simd fn Offset.new(query: [Block], mean: [u8], format: Format) -> Offset {
 // The score is the total of the terms and of any offset.
 pub spec fn is_score_with(score: F64, terms: [Term], offset: Offset?) -> Bool {
   added = offset else return is_score(score, terms)
+  sum = added.estimate.plus(double_total(terms, terms.size))
+  if fits_in_doubles(terms) and sum.is_sure() { return sum.rounds_to(score) }
   identical(score, to_double(added.exact.value() + exact_total(terms, terms.size)))
-    or (fits_in_doubles(terms)
-      and added.estimate.plus(double_total(terms, terms.size)).rounds_to(score))
 }

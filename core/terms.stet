@@ -71,8 +71,10 @@ pub spec fn is_double_total(score: F64, terms: [Term]) -> Bool {
   fits_in_doubles(terms) and identical(score, double_total(terms, terms.size))
 }
 
+// A vector's own terms decide how they're added up, whatever vectors are kept beside it.
 pub spec fn is_score(score: F64, terms: [Term]) -> Bool {
-  identical(score, to_double(exact_total(terms, terms.size))) or is_double_total(score, terms)
+  if fits_in_doubles(terms) { return is_double_total(score, terms) }
+  identical(score, to_double(exact_total(terms, terms.size)))
 }
 
 pub proof fn term_is_in_range(term: Term) {
