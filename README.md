@@ -111,7 +111,7 @@ Each has a sign, two exponent bits and a fraction, and no infinity or NaN. core/
 
 Two exponents are tried for a block: the smallest that clips nothing, and the one below it, which clips the largest values and loses less of the small ones. Their squared errors are compared exactly. A value that's too small for its block becomes zero.
 
-A dot product looks up integer products in a table, and adds each block's sum to a fixed-point accumulator of over 512 bits. A Collection does the lookups for 32 vectors at once, and only uses the wide accumulator when a double might not hold a total exactly. A mean's dot product is worked out once for a search, and added in a pair of doubles, or in the wide accumulator if those can't say how a total rounds.
+A dot product looks up integer products in a table, and adds each block's sum to a fixed-point accumulator of over 512 bits. A Collection does the lookups for 32 vectors at once, and only uses the wide accumulator for those whose total a double might not hold exactly. A mean's dot product is worked out once for a search, and added in a pair of doubles, or in the wide accumulator if those can't say how a total rounds.
 
 ## A saved catalog
 This is version 1 of the layout. Every number is unsigned and little-endian, and there are no gaps.
@@ -162,6 +162,13 @@ These are for a Catalog of the same vectors, with ids in random order, on four c
 
 A mean adds under 1 ns a vector, and up to a microsecond to each search. One that's made to put the totals right beside a tie in rounding sends them to the wide accumulator, at that speed.
 
+A vector is *odd* if it needs the wide accumulator, as when one of its blocks is noise near 1e-16. These are milliseconds for the best ten of a million fp4 vectors, on four cores of a Xeon, and are about the same with a mean. slow/odd_vectors.sh measures them.
+
+| Odd vectors | None | 1 in 32, together | 1 in 32, spread evenly | All |
+|-|-:|-:|-:|-:|
+| 64 values | 3.1 | 3.9 | 5.5 | 29 |
+| 768 values | 21 | 22 | 36 | 75 |
+
 Picking the hits adds about 30 ns a vector at worst for the best 100, as when every score ties and the ids were put in falling order.
 
 `scores`, `best` and `best_among` use every idle core, but **only one in a server's request,** a worker or `tasks.isolated`, where Stet runs a parallel loop in order. To use more there, divide the vectors among several Collections, call `cores.map(parts, part => part.best(query, count))` and merge the hits.
@@ -195,7 +202,8 @@ A program under `must not panic` can make **every call but a Collection's `push`
 Every score should be the exact total, rounded once. How much of that is proved depends on the call.
 - `dot` adds up the exact products of the stored values, and converts that total to a double once.
 - `scores` and the searches work out the same exact sum for each block, of the vector now at that index or under that id. They add those up as `dot` does, or else by a shortcut in doubles, which **nearly all ordinary vectors take.**
-- Without a mean, the shortcut is only taken when the sums are small enough for a double's 53 bits. That it then loses nothing is only tested.
+- Which way a vector takes, and so its score, never depends on the vectors that are kept beside it.
+- Without a mean, the shortcut is taken exactly when the sums are small enough for a double's 53 bits. That it then loses nothing is only tested.
 - With a mean, **the shortcut's answer is only tested.** No proof checks the arithmetic that adds the mean, in core/estimate.stet. Where the shortcut isn't taken, both dot products are proved to be added exactly, and converted once.
 
 The proofs stop at the last step, which turns an exact total into a double. That this gives the nearest double is only tested. So are `power_of_two` and `unit_value`, which the claims about packing and scores share with the code. Tests try those for every exponent.

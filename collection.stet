@@ -92,7 +92,7 @@ fn Collection.swap_remove(edit self, index: Size) {
   moved = @read_packed(last)
   write_vector(edit @groups, index, moved)
 
-  // An unused lane is still scored, and what it held could send its group to the wide accumulator.
+  // An unused lane is still scored, and what it held could call for the wide accumulator.
   write_vector(edit @groups, last, List.filled(moved.size, 0))
   @groups.truncate(last.ceil_div(group_size) * (group_size * moved.size))
   @size = last

@@ -47,8 +47,6 @@ test "each score is the exact dot product" (
   expect scores == vectors.map(vector => model.dot(query.decode(), vector.decode()))
 }
 
-// One lane in doubt sends its whole group to the wide accumulator, which would hide a wrong total
-// in another lane. So the vector's only neighbors here are zeros.
 fn score_among_zeros(query: Vector, vector: Vector, index: Size) -> F64 {
   zeros = pack(List.filled(vector.size, 0.0), vector.format)
   vectors = List.filled(index, zeros) + [vector]

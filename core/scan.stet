@@ -29,6 +29,13 @@ spec fn lane_terms(query: [Block], group: [u8], lane: Lane, format: Format) -> [
   terms_of(query, lane_of(group, lane), format)
 }
 
+// Scores that were worked out in doubles. One that's in doubt may be wrong.
+data Draft { scores: Scores, in_doubt: [Bool; group_size] }
+
+fn Draft.blank() -> Draft {
+  Draft { scores: [0.0; group_size], in_doubt: [true; group_size] }
+}
+
 // The exact dot product of the query with each lane, rounded once.
 pub fn score_group(query: [Block], group: [u8], format: Format) -> Scores {
   require group.size == query.size * packed_size(format) * group_size
@@ -36,7 +43,7 @@ pub fn score_group(query: [Block], group: [u8], format: Format) -> Scores {
   claim every lane, score in result { is_score(score, lane_terms(query, group, lane, format)) }
   tested claim same as wide_scores
 
-  narrow_scores(query, group, format) else wide_scores(query, group, format)
+  narrow_scores(query, group, format).settled(Accumulator.new(), query, group, format)
 }
 
 // The same, with any offset added before that rounding.
@@ -48,29 +55,27 @@ pub fn score_group_with(query: [Block], group: [u8], format: Format, offset: Off
   }
 
   added = offset else return score_group(query, group, format)
-  if narrow_scores(query, group, format) is some(totals)
-      and add_to_each(totals, added.estimate) is some(scores) {
-    return scores
-  }
-
-  wide_scores_from(added.exact, query, group, format)
+  draft = add_to_each(narrow_scores(query, group, format), added.estimate)
+  draft.settled(added.exact, query, group, format)
 }
 
-// Adds an offset to exact totals, and rounds each sum once. Returns none if one is so near a tie,
-// or so near zero, that the estimate can't say how it rounds.
-simd fn add_to_each(totals: Scores, offset: Estimate) -> Scores? {
-  claim if result is some(scores) {
-    every lane, score in scores { offset.plus(totals[lane]).rounds_to(score) }
+// Adds an offset to exact totals, and rounds each sum once. A sum is in doubt if it's so near a
+// tie, or so near zero, that the estimate can't say how it rounds.
+simd fn add_to_each(totals: Draft, offset: Estimate) -> Draft {
+  claim every lane, score in result.scores {
+    sum = offset.plus(totals.scores[lane])
+    identical(score, sum.bounds().0)
+      and result.in_doubt[lane] == (totals.in_doubt[lane] or not sum.is_sure())
   }
 
-  var scores: Scores = [0.0; group_size], doubtful = 0
+  var draft = totals
   for lane in 0..group_size {
-    (lower, upper) = offset.plus(totals[lane]).bounds()
-    scores[lane] = lower
-    doubtful += Int(lower != upper)
+    (lower, upper) = offset.plus(totals.scores[lane]).bounds()
+    draft.scores[lane] = lower
+    draft.in_doubt[lane] = totals.in_doubt[lane] | (lower != upper)
   }
 
-  if doubtful == 0 { scores } else { none }
+  draft
 }
 
 fn wide_scores(query: [Block], group: [u8], format: Format) -> Scores {
@@ -80,11 +85,13 @@ fn wide_scores(query: [Block], group: [u8], format: Format) -> Scores {
     identical(score, to_double(exact_total(lane_terms(query, group, lane, format), query.size)))
   }
 
-  wide_scores_from(Accumulator.new(), query, group, format)
+  Draft.blank().settled(Accumulator.new(), query, group, format)
 }
 
-// Each lane's total begins at `start`.
-simd fn wide_scores_from(
+// Works out each score that's in doubt in a wide accumulator, which begins at `start`. That's slow,
+// so the other lanes are left as they are.
+simd fn Draft.settled(
+  self,
   start: Accumulator,
   query: [Block],
   group: [u8],
@@ -94,13 +101,17 @@ simd fn wide_scores_from(
 
   claim every lane, score in result {
     total = exact_total(lane_terms(query, group, lane, format), query.size)
-    identical(score, to_double(start.value() + total))
+    identical(score, if @in_doubt[lane] { to_double(start.value() + total) } else { @scores[lane] })
   }
 
-  var totals = [start; group_size]
+  if @in_doubt == [false; group_size] { return @scores }
+
+  lanes = @doubtful_lanes()
+  var totals = List.filled(lanes.size, start)
   for number, query_block in query {
-    invariant every lane, total in totals {
-      total.value() == start.value() + exact_total(lane_terms(query, group, lane, format), number)
+    invariant every i, total in totals {
+      total.value()
+        == start.value() + exact_total(lane_terms(query, group, lanes[i], format), number)
     }
 
     invariant if start.is_within(max_blocks) {
@@ -111,23 +122,57 @@ simd fn wide_scores_from(
     scales = blocks[..group_size]
     sums = sums_of_products(query_block.codes, blocks, format)
     proof finds_each_term(query, group, number, sums, format)
-    for lane, scale in scales { totals[lane].add(sums[lane], query_block.scale, scale) }
+    spec before = totals
+    for i, lane in lanes {
+      invariant every at in i..lanes.size { identical(totals[at], before[at]) }
+      invariant every at in 0..i {
+        terms = lane_terms(query, group, lanes[at], format)
+        totals[at].value() == start.value() + exact_total(terms, number + 1)
+      }
+
+      invariant if start.is_within(max_blocks) {
+        every at in 0..i { totals[at].is_within(max_blocks + number + 1) }
+      }
+
+      totals[i].add(sums[lane], query_block.scale, scales[lane])
+    }
   }
 
-  var scores: Scores = [0.0; group_size]
-  for lane, total in totals { scores[lane] = total.rounded() }
+  var scores = @scores
+  for i, lane in lanes {
+    invariant every other, score in scores {
+      total = start.value() + exact_total(lane_terms(query, group, other, format), query.size)
+      identical(score, if lanes[..i].has(other) { to_double(total) } else { @scores[other] })
+    }
+
+    scores[lane] = totals[i].rounded()
+  }
+
   scores
 }
 
+fn Draft.doubtful_lanes(self) -> List<Lane> {
+  claim every lane: Lane { result.has(lane) == @in_doubt[lane] }
+
+  var lanes = List<Lane>()
+  lanes.reserve(group_size)
+  for lane in 0..group_size {
+    if @in_doubt[lane] { lanes.push(lane) }
+  }
+
+  lanes
+}
+
 // A vector's exponents are usually so close that its total only uses a few dozen bits of the wide
-// accumulator. A double holds those exactly, and is much faster. Returns none if it might not have.
-simd fn narrow_scores(query: [Block], group: [u8], format: Format) -> Scores? {
+// accumulator. A double holds those exactly, and is much faster. A lane is in doubt if it might not
+// have.
+simd fn narrow_scores(query: [Block], group: [u8], format: Format) -> Draft {
   require group.size == query.size * packed_size(format) * group_size
 
-  claim if result is some(scores) {
-    every lane, score in scores {
-      is_double_total(score, lane_terms(query, group, lane, format))
-    }
+  claim every lane, score in result.scores {
+    terms = lane_terms(query, group, lane, format)
+    identical(score, double_total(terms, terms.size))
+      and result.in_doubt[lane] == not fits_in_doubles(terms)
   }
 
   // Every partial total is a multiple of its lane's grain, and no larger than its reach.
@@ -177,10 +222,10 @@ simd fn narrow_scores(query: [Block], group: [u8], format: Format) -> Scores? {
     }
   }
 
-  var doubtful = 0
-  for lane in 0..group_size { doubtful += Int(reaches[lane] >= grains[lane] * exact_limit) }
+  var in_doubt = [false; group_size]
+  for lane in 0..group_size { in_doubt[lane] = reaches[lane] >= grains[lane] * exact_limit }
   prove every lane in 0..group_size {
-    doubtful > 0 or fits_in_doubles(lane_terms(query, group, lane, format))
+    in_doubt[lane] == not fits_in_doubles(lane_terms(query, group, lane, format))
   } by {
     short_reach_fits(
       lane_terms(query, group, lane, format),
@@ -190,5 +235,5 @@ simd fn narrow_scores(query: [Block], group: [u8], format: Format) -> Scores? {
     )
   }
 
-  if doubtful == 0 { totals } else { none }
+  Draft { scores: totals, in_doubt }
 }

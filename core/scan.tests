@@ -28,13 +28,15 @@ test "doubles are used for just as long as they're exact" {
     large = whole + u8(gap)
     group = group_with([one_unit(large), one_unit(whole), one_unit(large, true)], lane)
     expect score_group(query, group, :fp8)[lane] == 1.0
-    expect (narrow_scores(query, group, :fp8) is none) == (gap >= 52)
+    in_doubt: List<Lane> = if gap >= 52 { [lane] } else { [] }
+    expect narrow_scores(query, group, :fp8).doubtful_lanes() == in_doubt
   }
 }
 
 test "a block of zeros doesn't call for the wide accumulator, though its scale is the smallest" {
   group = group_with([Block { scale: 0, codes: [0; block_size] }, one_unit(whole)], 0)
-  expect narrow_scores([one_unit(whole); 2], group, :fp8) is some(scores) and scores[0] == 1.0
+  draft = narrow_scores([one_unit(whole); 2], group, :fp8)
+  expect draft.doubtful_lanes() == [] and draft.scores[0] == 1.0
 }
 
 // A mean's terms may be far apart, as when most of its dimensions are almost zero.
@@ -45,9 +47,9 @@ test "an ordinary mean doesn't call for the wide accumulator, though no double h
     mean = List.filled_by(24, i => random_block(edit rng, whole - u8(i % 2 * gap)))
     offset = Offset.new(query, read_lane(group_with(mean, 0), 0), :fp8)
     group = group_with(List.filled_by(24, _ => random_block(edit rng, whole - 3)), gap % group_size)
-    totals = narrow_scores(query, group, :fp8) else panic("the vector's scales are all the same")
-    expect add_to_each(totals, offset.estimate)
-      == wide_scores_from(offset.exact, query, group, :fp8)
+    draft = add_to_each(narrow_scores(query, group, :fp8), offset.estimate)
+    expect draft.doubtful_lanes() == []
+    expect draft.scores == Draft.blank().settled(offset.exact, query, group, :fp8)
   }
 }
 

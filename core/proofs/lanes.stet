@@ -26,6 +26,11 @@ spec fn is_tracked(terms: [Term], count: Int, total: F64, reach: F64, grain: F64
     and reach >= 0.0
     and grain > 0.0
     and every i in 0..count { terms[i].sum == 0 or grain <= terms[i].unit() }
+    and if grain == F64.infinity() {
+      reach == 0.0
+    } else {
+      any i in 0..count { terms[i].sum != 0 and identical(grain, terms[i].unit()) }
+    }
 }
 
 proof fn tracks_one_more(terms: [Term], count: Int, total: F64, reach: F64, grain: F64) {
@@ -43,5 +48,5 @@ proof fn tracks_one_more(terms: [Term], count: Int, total: F64, reach: F64, grai
 proof fn short_reach_fits(terms: [Term], total: F64, reach: F64, grain: F64) {
   require is_tracked(terms, terms.size, total, reach, grain)
 
-  claim reach >= grain * F64(1 << 53) or fits_in_doubles(terms)
+  claim (reach >= grain * F64(1 << 53)) == not fits_in_doubles(terms)
 }
