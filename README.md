@@ -38,7 +38,7 @@ Pack a query as `:fp8` whatever the collection's format, since that takes no lon
 
 **If your vectors share a large offset, subtract their mean from each before you pack it, but not from your queries.** A large value sets its block's exponent, and the small ones beside it are lost. With 4 of 768 dimensions offset by 20 deviations, subtracting the mean took fp4's recall of the best ten from 5% to 75%. It shifts all of a query's true scores by the same amount, its dot product with the mean, so their order is kept. Subtract that same mean from any vector that you add later.
 
-A Catalog's searches can add that amount back, so that you can use a fixed cutoff, or merge the hits of catalogs that have different means. **Pack the mean first, and subtract its decoded values,** so that what's added back is what was taken away.
+A Catalog's searches can add that amount back, so that you can use a fixed cutoff, or merge the hits of catalogs that have different means. **Pack the mean first, as `:fp8`, and subtract its decoded values,** so that what's added back is what was taken away. That has a limit, which is below.
 
 ```stet
 import search/tinyfloat { Catalog, pack }
@@ -58,7 +58,34 @@ fn main() {
 }
 ```
 
-The mean can be in any format. Its dot product with the query is added to each vector's exactly, and the total is rounded once. The catalog doesn't keep the mean, so save it yourself, and pass it to each search.
+The mean's dot product with the query is added to each vector's exactly, and the total is rounded once. The catalog doesn't keep the mean, so save it yourself, and pass it to each search.
+
+**What packing loses of the mean stays in every vector,** as an offset of its own. So although a search takes a mean in any format, a narrow one can ruin it. With 4 of 768 dimensions offset by 20 deviations, in the queries too, an fp4 mean found 55% of the true best ten, and an fp8 one 79%. At 300 deviations they found 0% and 28%, while subtracting the unpacked mean found 74%.
+
+**If packing moves any value of the mean by more than half a deviation, subtract the unpacked mean, and search with no mean.** The deviation is the root mean square of your vectors' values, once the unpacked mean is subtracted.
+
+```stet
+import search/tinyfloat { Catalog, pack }
+
+fn main() {
+  mean = [4150.0, 0.0]
+  Console.print("{pack(mean, :fp8).decode()}")  // [4096, 0]
+
+  // That's off by 54, and the deviation is under 1, so the mean is subtracted as it is.
+  var catalog = Catalog.new(2, :fp4)
+  for (id, document) in [(1, [4150.0, 0.5]), (2, [4150.0, 1.0])] {
+    catalog.put(u64(id), pack(List.filled_by(2, i => document[i] - mean[i]), :fp4))
+  }
+
+  query = [2.0, 1.0]
+  shift = List.filled_by(2, i => query[i] * mean[i]).sum()
+  for hit in catalog.best(pack(query, :fp8), 10) {
+    Console.print("{hit.id}: {hit.score + shift}")  // 2: 8301, and then 1: 8300.5
+  }
+}
+```
+
+Each score then lacks the query's dot product with the mean. That doesn't matter to the order of one catalog's hits, or to merging catalogs that have the same mean. But before you use a fixed cutoff, or merge catalogs that have different means, add it to each score yourself, as `shift` is added here. That sum is in plain doubles, so it may be rounded more than once. Don't pass the packed mean instead, since it isn't what was taken away.
 
 ## A catalog
 A Collection only grows. A Catalog holds each vector under an id that you choose, which is any `u64`, and can be changed in place and saved whole.

@@ -155,8 +155,9 @@ pub fn Catalog.remove(edit self, id: u64) -> ignorable Bool {
 // equal scores, the one with the lower id. A score is what `query.dot` gives, and the query can be
 // in any format. It uses the cores that `Collection.scores` would.
 //
-// If a mean was subtracted from the vectors, pass it, in any format, to add it back. Each score
-// then includes the query's dot product with the mean, and is still exact until it's rounded, once.
+// If a mean was subtracted from the vectors, pass it to add it back. Each score then includes the
+// query's dot product with the mean, and is still exact until it's rounded, once. Any format is
+// accepted, but use fp8. README.md says when even that loses too much of a mean.
 pub fn Catalog.best(self, query: Vector, count: Size, mean: Vector? = none) -> List<CatalogHit>
     fails WrongSize {
   claim never panics

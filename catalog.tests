@@ -270,6 +270,32 @@ test "catalogs with different means give scores that can be compared" {
   expect pairs(second.best(query, 10, pack([16.0, 8.0, 0.0], :fp8))) == [(2, 29.0)]
 }
 
+// Two documents that share a large first value, with a mean taken from each.
+fn centered(offset: F64, mean: [F64]) -> Catalog {
+  entries = [(u64(1), 0.5), (u64(2), 1.0)].map(((id, value)) => {
+    (id, pack([offset - mean[0], value - mean[1]], :fp4))
+  })
+
+  catalog_of(entries, 2, :fp4)
+}
+
+test "what packing loses of a mean stays in the vectors, and can drown their small values" {
+  (offset, format) = (each(300.0, 4150.0), each(Format.fp4, Format.fp8))
+  mean = pack([offset, 0.0], format)
+  hits = centered(offset, mean.decode()).best(pack([0.0, 1.0], :fp8), 2, mean)
+  if offset == 300.0 and format == :fp8 {
+    expect pairs(hits) == [(2, 1.0), (1, 0.5)]
+  } else {
+    expect pairs(hits) == [(1, 0.0), (2, 0.0)]
+  }
+}
+
+test "subtracting the unpacked mean keeps the small values" {
+  offset = each(300.0, 4150.0)
+  hits = centered(offset, [offset, 0.0]).best(pack([0.0, 1.0], :fp8), 2)
+  expect pairs(hits) == [(2, 1.0), (1, 0.5)]
+}
+
 test "a mean of several blocks is added after changes, and after saving and loading" {
   ones = List.filled(70, 1.0)
   var changed = catalog_of(List.filled_by(40, i => (u64(i + 1), pack(ones, :fp4))), 70, :fp4)
