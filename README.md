@@ -127,6 +127,35 @@ fn main() {
 
 Like a Collection, a Catalog takes memory 32 vectors at a time, so one that holds a single vector needs about 32 times its saved bytes. The checksum finds damage, but doesn't show who wrote the bytes.
 
+## Sharing a catalog in a server
+**Don't keep a Catalog or a Collection in `shared_state`,** though Stet's guides advise that for a server's state. Each change there copies the whole of it, which takes about 80 ms for a million fp4 vectors of 768 values. Make it a `locked port`, which changes it in place. Replacing one of those vectors then takes about 2 microseconds, as bench/sharing.stet measures.
+
+```stet
+import cores
+import search/tinyfloat { Catalog, pack }
+
+locked port Vectors = Catalog { put, remove, best }
+
+fn main() {
+  with Vectors = Catalog.new(3, :fp4) {
+    // A server would start here, and its requests would call `Vectors` just as these cores do.
+    cores.each(2, core => {
+      _ = Vectors.put(u64(core), pack([F64(core), 1.0, 0.0], :fp4))
+    })
+
+    // A port's calls have no defaults, so pass `none` if there's no mean.
+    for hit in Vectors.best(pack([1.0, 2.0, 0.25], :fp8), 10, none) {
+      Console.print("{hit.id}: {hit.score}")  // 1: 3, and then 0: 2
+    }
+  }
+}
+```
+
+- **Put the `with` around `cores.each`,** or each core gets its own catalog.
+- **Searches run side by side, but a `put` or a `remove` waits for those that have begun,** and later searches wait behind it. In a request, a search of that million takes 70 to 100 ms. A core that's waiting serves none of its other requests, and no deadline ends the wait.
+- Now and then a new id makes the catalog grow, which can hold up the other calls for tens of milliseconds.
+- **A panic in a search ends just that request,** as when it passes its limit on time or memory. The lock is freed, and the catalog is unharmed. **A panic in a `put` or a `remove` ends the whole process.** No input causes one, but running out of memory does. A vector of the wrong size or format is an ordinary failure.
+
 ## The formats
 Each has a sign, two exponent bits and a fraction, and no infinity or NaN. core/element.stet defines them, and core/block.stet has the layout of the bytes, which is this package's own.
 
@@ -254,5 +283,5 @@ Most of these are compared with a slow model that uses integers of any size (cor
 - No decoded value or score is -0.0.
 - The failures' messages say what was wrong.
 - A removed vector leaves nothing for a search to scan, and its room is used again.
-- The optimized build passes the same tests. With AVX-512 and without, it packs as a development build does, scores as `dot` does, and copes with a million vectors in a collection or a catalog, ten million values and several queries at once (test/optimized.sh).
+- The optimized build passes the same tests. With AVX-512 and without, it packs as a development build does, scores as `dot` does, and copes with a million vectors in a collection or a catalog, ten million values, several queries at once and cores that share a catalog (test/optimized.sh).
 - Callers can be released. test/callers.sh makes a new project of each example above, and of a program that makes every call, and checks what they print. slow/callers.sh, which the gate doesn't run, tries each call by itself, and under `must not panic` also each pair and all together.

@@ -2,6 +2,7 @@
 // test/optimized.sh builds and runs it.
 
 import codec
+import cores
 import parallel
 import random
 import sha256 { sha256 }
@@ -145,6 +146,26 @@ fn changing_catalog(format: Format) -> List<u8> {
   bytes
 }
 
+locked port Vectors = Catalog { put, remove, best_among }
+
+// The cores share a catalog as README.md shows. Each changes its own id, and searches for it.
+fn shared_catalog() {
+  query = pack([1.0], :fp8)
+  with Vectors = Catalog.new(1, :fp8) {
+    cores.each(4, core => {
+      id = u64(core)
+      for round in 0..1000 {
+        score = F64(10 * core + round % 10)
+        if round % 3 == 0 { _ = Vectors.remove(id) }
+        _ = Vectors.put(id, pack([score], :fp8))
+        if Vectors.best_among(query, [id], 1, none) != [CatalogHit { id, score }] {
+          panic("cores that share a catalog got a wrong hit")
+        }
+      }
+    })
+  }
+}
+
 fn main() {
   for format in Format.all {
     many_vectors(format)
@@ -155,4 +176,5 @@ fn main() {
   }
 
   long_vector()
+  shared_catalog()
 }
