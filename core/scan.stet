@@ -122,9 +122,7 @@ simd fn Draft.settled(
     scales = blocks[..group_size]
     sums = sums_of_products(query_block.codes, blocks, format)
     proof finds_each_term(query, group, number, sums, format)
-    spec before = totals
     for i, lane in lanes {
-      invariant every at in i..lanes.size { identical(totals[at], before[at]) }
       invariant every at in 0..i {
         terms = lane_terms(query, group, lanes[at], format)
         totals[at].value() == start.value() + exact_total(terms, number + 1)
