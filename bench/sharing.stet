@@ -2,12 +2,19 @@
 
 import cores
 import tasks
-import tinyfloat { Catalog, pack }
+import tinyfloat { Catalog, Vector, pack }
 
 const dimensions = 768
 const vector_count = 1_000_000
 
 locked port Vectors = Catalog { put, best }
+
+fn time_search(label: Str, needle: Vector, ids: [u64]) {
+  start = Clock.monotonic()
+  hits = Vectors.best(pack(needle.decode(), :fp8), ids.size, none)
+  if hits.map(hit => hit.id) != ids { panic("another core's search missed a new vector") }
+  Console.print("{label}, another core found them all in {(Clock.monotonic() - start).ms()} ms")
+}
 
 fn main() {
   hay = pack(List.filled(dimensions, -1.0), :fp4)
@@ -27,9 +34,7 @@ fn main() {
       Console.print("each put took {(Clock.monotonic() - start).micros() * 1000 / ids.size} ns")
     })
 
-    start = Clock.monotonic()
-    hits = tasks.isolated(() => Vectors.best(pack(needle.decode(), :fp8), ids.size, none))
-    if hits.map(hit => hit.id) != ids { panic("another core's search missed a new vector") }
-    Console.print("another core found them all in {(Clock.monotonic() - start).ms()} ms")
+    time_search("in main", needle, ids)
+    tasks.isolated(() => time_search("in a request", needle, ids))
   }
 }
