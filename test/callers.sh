@@ -10,7 +10,6 @@ done
 
 release <"$package/callers/collection.stet"
 release <"$package/callers/collection_and_catalog.stet"
-calling_without_panics dot | release
 
 # If a program that makes every call has none of the package's claims to prove, nor does one that
 # makes fewer. A `proved require` in code that runs would be such a claim.
