@@ -14,3 +14,11 @@ for call in "$@"; do
   shift
   for other in "$@"; do calling_without_panics "$call" "$other" | release; done
 done
+
+# One module may forbid panics while another pushes.
+calling_without_panics $(echo "$calls" | grep -vx collection_push) |
+  sed 's|^import |import search/|; s/^fn main/pub fn run/' >src/strict.stet
+calling collection_push |
+  awk '{ sub(/^import /, "import ./strict\nimport search/"); print }
+    /^fn main/ { print "  strict.run()" }' >src/main.stet
+must stet release
