@@ -234,7 +234,7 @@ Picking the hits adds about 30 ns a vector at worst for the best 100, as when ev
 
 Given enough memory, no input makes `pack`, `decode`, `exponents`, `dot`, `get`, `ids`, `put`, `remove`, `scores`, `best`, `best_among`, `to_bytes` or either `from_bytes` panic.
 
-A program under `must not panic` can make **every call but a Collection's `push`,** which checks its count at run time. Such a program can keep its vectors in a Catalog. Its release proves the claims that it relies on again, which can take two minutes the first time. A caller that relies on none has none to prove.
+A program under `must not panic` can make **every call but a Collection's `push`,** which checks its count at run time. Such a program can keep its vectors in a Catalog. Its release proves the claims that it relies on again, which can take a few minutes the first time. A caller that relies on none has none to prove.
 
 **Packing**
 - `pack` accepts exactly the values that its format can store, and a failure names the first that it can't, and why.
@@ -284,4 +284,4 @@ Most of these are compared with a slow model that uses integers of any size (cor
 - The failures' messages say what was wrong.
 - A removed vector leaves nothing for a search to scan, and its room is used again.
 - The optimized build passes the same tests. With AVX-512 and without, it packs as a development build does, scores as `dot` does, and copes with a million vectors in a collection or a catalog, ten million values, several queries at once and cores that share a catalog (test/optimized.sh).
-- Callers can be released. test/callers.sh makes a new project of each example above, and of a program that makes every call, and checks what they print. slow/callers.sh, which the gate doesn't run, tries each call by itself, and under `must not panic` also each pair and all together.
+- Callers can be released. test/callers.sh makes a new project of each example above, and of a program that makes every call, and checks what they print. test/no_panics.sh does that for `pack` and `dot` under `must not panic`. slow/callers.sh, which the gate doesn't run, tries each call by itself, and under `must not panic` also each pair and all together.

@@ -129,7 +129,8 @@ pub fn Catalog.put(edit self, id: u64, vector: Vector) -> ignorable Bool
     return true
   }
 
-  @vectors.push(vector)  // This comes first, so that a refused vector leaves no id behind.
+  @vectors.check_fits(vector)
+  @vectors.append(vector)
   @held.add(id)
   false
 }

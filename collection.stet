@@ -55,6 +55,19 @@ pub fn Collection.push(edit self, vector: Vector) fails WrongSize | WrongFormat 
   claim every index in 0..old @size { @packed_at(index) == (old self).packed_at(index) }
 
   @check_fits(vector)
+  @append(vector)
+}
+
+// Empty vectors take no memory, so `push` can't prove that its count fits. A Catalog can, and calls
+// this instead so that a program that forbids panics never reaches that guard.
+fn Collection.append(edit self, vector: Vector) {
+  require @size < Size.largest(), vector.size == @dimensions, vector.format == @format
+
+  claim never panics
+  claim @size == old @size + 1 and @format == old @format and @dimensions == old @dimensions
+  claim @packed_at(old @size) == vector.packed
+  claim every index in 0..old @size { @packed_at(index) == (old self).packed_at(index) }
+
   if @size % group_size == 0 { @groups.grow_by(@bytes_per_group(), 0) }
   write_vector(edit @groups, @size, vector.packed)
   @size += 1
