@@ -393,6 +393,15 @@ test "a few odd vectors among ordinary ones have the same scores in any order" {
   }
 }
 
+test "a mean is added to odd vectors on both sides of a batch's end" {
+  vectors = odd_across_batches()
+  catalog = catalog_of(List.filled_by(vectors.size, i => (u64(5000 - i), vectors[i])), 96, :fp6)
+  (large, mean) = (F64(1 << 53), spaced_out([0.0, 2.0, 0.0], :fp8))
+  hits = catalog.best(all_ones(), 5, mean)
+  expect pairs(hits) == [(904, large + 4.0), (901, large + 2.0), (905, 3.0), (902, 2.5), (903, 2.5)]
+  expect catalog.best_among(all_ones(), List.filled_by(5000, id => u64(id)), 5, mean) == hits
+}
+
 // Random values seldom come near a tie. These terms are small multiples of powers of two that are
 // about a double's width apart, and some of the mean's cancel the vector's.
 test "with a mean, totals that tie or cancel are rounded as the model does" (seed: u32) {
@@ -611,6 +620,30 @@ test "forged entries are refused" {
   expect Catalog.from_bytes(forged(74, [4])) fails :id_out_of_order(4)
   expect Catalog.from_bytes(forged(36, [0x01])) fails :nonzero_padding(0)
   expect Catalog.from_bytes(forged(123, [0x80])) fails :nonzero_padding(max_id)
+}
+
+// The 78 bytes of a catalog that has [1] under the ids 1 and 2, with the bytes at some positions
+// changed and the checksum left alone. Its entries start at 24 and 49.
+fn damaged(changes: [(Int, u8)]) -> List<u8> {
+  one = pack([1.0], :fp4)
+  var bytes = catalog_of([(1, one), (2, one)], 1, :fp4).to_bytes()
+  expect bytes.size == 78
+  for (at, byte) in changes { bytes[at] = byte }
+  bytes
+}
+
+test "a damaged header is refused for its first wrong field, and not for its checksum" {
+  expect Catalog.from_bytes(damaged([(4, 2), (6, 5)])) fails :unknown_version(2)
+  expect Catalog.from_bytes(damaged([(6, 5)])) fails :unknown_format(5)
+  expect Catalog.from_bytes(damaged([(16, 3)])) fails :cut_short
+  expect Catalog.from_bytes(damaged([(16, 1)])) fails :runs_on
+  expect Catalog.from_bytes("TX") fails :not_a_catalog
+}
+
+test "forged entries with two faults are refused for the one that comes first" {
+  (id_first, padding_first) = (damaged([(49, 1), (59, 1)]), damaged([(34, 1), (49, 1)]))
+  expect Catalog.from_bytes(with_checksum(id_first[..74])) fails :repeated_id(1)
+  expect Catalog.from_bytes(with_checksum(padding_first[..74])) fails :nonzero_padding(1)
 }
 
 test "forged bytes that load are what a new catalog of their vectors would save" {

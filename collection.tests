@@ -25,6 +25,7 @@ test "a collection gives back each vector that was pushed" {
 test "a vector of another size or format isn't added" {
   var collection = Collection.new(2, :fp4)
   expect collection.push(pack([1.0], :fp4)) fails WrongSize { expected: 2, found: 1 }
+  expect collection.push(pack([1.0], :fp8)) fails WrongSize { expected: 2, found: 1 }
   expect collection.push(pack([1.0, 2.0], :fp8)) fails WrongFormat { expected: :fp4, found: :fp8 }
   expect collection.size == 0
 }
@@ -132,6 +133,13 @@ test "scores stay in order across batches" {
   collection = several_batches()
   expected = List.filled_by(collection.size, i => F64(3 * (i % 61 - 30)))
   expect collection.scores(pack([3.0], :fp4)) == expected
+}
+
+test "odd vectors on both sides of a batch's end are scored exactly" {
+  hits = collection_of(odd_across_batches(), 96, :fp6).best(pack(List.filled(96, 1.0), :fp8), 5)
+  large = F64(1 << 53)
+  expect hits.map(hit => (hit.index, hit.score))
+    == [(4096, large + 2.0), (4099, large), (4095, 1.0), (0, 0.5), (1, 0.5)]
 }
 
 expect Collection.new(2, :fp4).scores(pack([1.0], :fp4)) fails WrongSize { expected: 2, found: 1 }

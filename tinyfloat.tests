@@ -52,13 +52,37 @@ test "any doubles in range are packed, and repack unchanged" (values: List<F64>,
   if in_range.size < values.size { expect pack(values, format) fails _ }
 }
 
+test "a vector that's read from bytes may have the values of a packed one, and not equal it" {
+  loaded = Vector.from_bytes([127, 2] + List.filled(15, u8(0)), 1, :fp4)
+  packed = pack([1.0], :fp4)
+  expect loaded.decode() == [1.0] and loaded.exponents() == [0]
+  expect packed.exponents() == [-2] and packed != loaded
+  expect pack(loaded.decode(), :fp4) == packed
+}
+
+test "repacking in a narrower format rounds again, and the first rounding can make ties" {
+  values = [0.3, -1.3, 5.2]
+  expect pack(pack(values, :fp6).decode(), :fp4).decode() == [0.0, -1.0, 4.0]
+  expect pack(pack(values, :fp8).decode(), :fp4).decode() == [0.5, -1.5, 6.0]
+}
+
 expect pack([1.5, -2.0], :fp4).dot(pack([0.40625, 3.0], :fp8)) == -5.390625
 expect pack([], :fp4).dot(pack([], :fp4)) == 0.0
 expect pack([1.0], :fp4).dot(pack([1.0, 2.0], :fp4)) fails WrongSize { expected: 1, found: 2 }
 
 // Gives each value a block to itself.
-fn spaced_out(values: [F64]) -> Vector {
-  pack(values.flat_map(value => [value] + List.filled(31, 0.0)), :fp4)
+fn spaced_out(values: [F64], format: Format = :fp4) -> Vector {
+  pack(values.flat_map(value => [value] + List.filled(31, 0.0)), format)
+}
+
+// Three of these need the wide accumulator: the last of one batch, and two in the next.
+fn odd_across_batches() -> List<Vector> {
+  (large, huge) = (F64(1 << 53), F64(1 << 60))
+  var vectors = List.filled(4100, spaced_out([0.5, 0.0, 0.0], :fp6))
+  vectors[4095] = spaced_out([huge, 1.0, -huge], :fp6)
+  vectors[4096] = spaced_out([large, 1.0, 1.0 / huge], :fp6)
+  vectors[4099] = spaced_out([large, 1.0, -1.0 / huge], :fp6)
+  vectors
 }
 
 // A sum of doubles would give 0 for the first, and 1 for the second.
