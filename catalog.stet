@@ -30,13 +30,13 @@ spec fn are_in_order(hits: [CatalogHit]) -> Bool {
     and every i in 1..hits.size { is_ahead(hits[i - 1], hits[i].id, hits[i].score) }
 }
 
-spec fn Catalog.has_score(self, id: u64, score: F64, query: Vector, offset: Offset?) -> Bool {
+spec fn Catalog.has_score(self, id: u64, score: F64, query: Vector, mean_dot: MeanDot?) -> Bool {
   require query.size == @dimensions()
 
   @packed_under(id) is some(packed)
-    and is_score_with(score, terms_of(query.blocks(), packed, @format()), offset)
+    and is_score_with(score, terms_of(query.blocks(), packed, @format()), mean_dot)
     and @held.position(id) is some(index)
-    and @vectors.has_score(index, score, query.blocks(), offset)
+    and @vectors.has_score(index, score, query.blocks(), mean_dot)
 }
 
 // Each hit is one of the ids, with its vector's score. An id that's held is only left out if there
@@ -45,7 +45,7 @@ spec fn Catalog.are_best(
   self,
   hits: [CatalogHit],
   query: Vector,
-  offset: Offset?,
+  mean_dot: MeanDot?,
   ids: [u64],
   count: Int,
 ) -> Bool {
@@ -54,11 +54,11 @@ spec fn Catalog.are_best(
   hits.size <= count
     and are_in_order(hits)
     and (every hit in hits {
-      ids.has(hit.id) and @has_score(hit.id, hit.score, query, offset)
+      ids.has(hit.id) and @has_score(hit.id, hit.score, query, mean_dot)
     })
     and every id in ids {
       @packed_under(id) is none or any score: F64 {
-        @has_score(id, score, query, offset) and is_placed(id, score, hits, count)
+        @has_score(id, score, query, mean_dot) and is_placed(id, score, hits, count)
       }
     }
 }
@@ -167,12 +167,12 @@ pub fn Catalog.best(self, query: Vector, count: Size, mean: Vector? = none) -> L
     expected == @dimensions() and found == @wrong_size(query, mean)
   }
 
-  claim if succeeds and ranking.has_no_nan(@vectors.scores_with(query, query.offset_for(mean))) {
-    @are_best(result, query, query.offset_for(mean), @held.keys(), count)
+  claim if succeeds and ranking.has_no_nan(@vectors.scores_with(query, query.mean_dot(mean))) {
+    @are_best(result, query, query.mean_dot(mean), @held.keys(), count)
   }
 
   @check_sizes(query, mean)
-  best_hits(@vectors.scores_with(query, query.offset_for(mean)), count, index => @id_at(index))
+  best_hits(@vectors.scores_with(query, query.mean_dot(mean)), count, index => @id_at(index))
 }
 
 // Like `best`, but of just the vectors under these ids, which can be in any order. A repeated id
@@ -191,13 +191,13 @@ pub fn Catalog.best_among(
   }
 
   claim if succeeds
-      and ranking.has_no_nan(@vectors.scores_at(query, query.offset_for(mean), @indexes_of(ids))) {
-    @are_best(result, query, query.offset_for(mean), ids, count)
+      and ranking.has_no_nan(@vectors.scores_at(query, query.mean_dot(mean), @indexes_of(ids))) {
+    @are_best(result, query, query.mean_dot(mean), ids, count)
   }
 
   @check_sizes(query, mean)
   indexes = @indexes_of(ids)
-  scores = @vectors.scores_at(query, query.offset_for(mean), indexes)
+  scores = @vectors.scores_at(query, query.mean_dot(mean), indexes)
   best_hits(scores, count, i => @id_at(try indexes.get(i)))
 }
 
@@ -211,10 +211,10 @@ pub proof fn both_searches_agree(
 ) {
   require catalog.wrong_size(query, mean) is none
 
-  spec offset = query.offset_for(mean)
+  spec mean_dot = query.mean_dot(mean)
 
-  claim if ranking.has_no_nan(catalog.vectors.scores_with(query, offset))
-      and ranking.has_no_nan(catalog.vectors.scores_at(query, offset, catalog.indexes_of(ids)))
+  claim if ranking.has_no_nan(catalog.vectors.scores_with(query, mean_dot))
+      and ranking.has_no_nan(catalog.vectors.scores_at(query, mean_dot, catalog.indexes_of(ids)))
       and catalog.best(query, counts.0, mean) returns of_all
       and catalog.best_among(query, ids, counts.1, mean) returns of_some {
     every first in of_all {

@@ -143,19 +143,19 @@ spec fn Collection.has_score(
   index: Int,
   score: F64,
   query: [Block],
-  offset: Offset?,
+  mean_dot: MeanDot?,
 ) -> Bool {
   require 0 <= index < @size, query.size == block_count(@dimensions)
 
-  is_score_with(score, @terms_at(query, index), offset)
-    and identical(score, @group_scores(query, offset, index / group_size)[index % group_size])
+  is_score_with(score, @terms_at(query, index), mean_dot)
+    and identical(score, @group_scores(query, mean_dot, index / group_size)[index % group_size])
 }
 
-spec fn Collection.are_scores(self, scores: [F64], query: Vector, offset: Offset?) -> Bool {
+spec fn Collection.are_scores(self, scores: [F64], query: Vector, mean_dot: MeanDot?) -> Bool {
   require query.size == @dimensions
 
   scores.size == @size
-    and every index, score in scores { @has_score(index, score, query.blocks(), offset) }
+    and every index, score in scores { @has_score(index, score, query.blocks(), mean_dot) }
 }
 
 // What `query.dot` gives for each vector, in order. The query can be in any format, and an fp8 one
@@ -174,16 +174,16 @@ pub fn Collection.scores(self, query: Vector) -> List<F64> fails WrongSize {
   @scores_with(query, none)
 }
 
-fn Collection.scores_with(self, query: Vector, offset: Offset?) -> List<F64> {
+fn Collection.scores_with(self, query: Vector, mean_dot: MeanDot?) -> List<F64> {
   require query.size == @dimensions
 
   claim never panics
-  claim @are_scores(result, query, offset)
+  claim @are_scores(result, query, mean_dot)
 
   blocks = query.blocks()
   var scores = List.filled(@size, 0.0)
   scores.parallel_chunks(batch_size, (start, edit batch) => {
-    @score_batch(blocks, offset, start, edit batch)
+    @score_batch(blocks, mean_dot, start, edit batch)
   })
 
   scores
@@ -223,15 +223,21 @@ pub fn Collection.best(self, query: Vector, count: Size) -> List<Hit> fails Wron
 }
 
 // Scores the vectors from index `start` on, until `scores` is full.
-fn Collection.score_batch(self, query: [Block], offset: Offset?, start: Size, edit scores: [F64]) {
+fn Collection.score_batch(
+  self,
+  query: [Block],
+  mean_dot: MeanDot?,
+  start: Size,
+  edit scores: [F64],
+) {
   require start % group_size == 0
   require start + scores.size <= @size, query.size == block_count(@dimensions)
 
   claim never panics
-  claim every i, score in scores { @has_score(start + i, score, query, offset) }
+  claim every i, score in scores { @has_score(start + i, score, query, mean_dot) }
 
   for at in 0..scores.size by group_size {
-    lanes = @group_scores(query, offset, (start + at) / group_size)
+    lanes = @group_scores(query, mean_dot, (start + at) / group_size)
     used = min(group_size, scores.size - at)
     scores[at..at + used].copy_from(lanes[..used])
   }
@@ -239,17 +245,17 @@ fn Collection.score_batch(self, query: [Block], offset: Offset?, start: Size, ed
 
 // The scores of the vectors at some indexes. Scoring a whole group costs about as much as reading
 // one vector out of it, so this scores each group that they touch, and just once if they're sorted.
-fn Collection.scores_at(self, query: Vector, offset: Offset?, indexes: [Size]) -> List<F64> {
+fn Collection.scores_at(self, query: Vector, mean_dot: MeanDot?, indexes: [Size]) -> List<F64> {
   require query.size == @dimensions, every index in indexes { index < @size }
 
   claim never panics
   claim result.size == indexes.size
-  claim every i, score in result { @has_score(indexes[i], score, query.blocks(), offset) }
+  claim every i, score in result { @has_score(indexes[i], score, query.blocks(), mean_dot) }
 
   blocks = query.blocks()
   var scores = List.filled(indexes.size, 0.0)
   scores.parallel_chunks(batch_size, (start, edit batch) => {
-    @score_indexes(blocks, offset, indexes[start..start + batch.size], edit batch)
+    @score_indexes(blocks, mean_dot, indexes[start..start + batch.size], edit batch)
   })
 
   scores
@@ -258,7 +264,7 @@ fn Collection.scores_at(self, query: Vector, offset: Offset?, indexes: [Size]) -
 fn Collection.score_indexes(
   self,
   query: [Block],
-  offset: Offset?,
+  mean_dot: MeanDot?,
   indexes: [Size],
   edit scores: [F64],
 ) {
@@ -266,36 +272,36 @@ fn Collection.score_indexes(
   require every index in indexes { index < @size }
 
   claim never panics
-  claim every i, score in scores { @has_score(indexes[i], score, query, offset) }
+  claim every i, score in scores { @has_score(indexes[i], score, query, mean_dot) }
 
   var lanes = [0.0; group_size]
   for i, index in indexes {
     // The scores so far are right, and `lanes` has those of the previous index's group.
-    invariant every done in 0..i { @has_score(indexes[done], scores[done], query, offset) }
+    invariant every done in 0..i { @has_score(indexes[done], scores[done], query, mean_dot) }
 
     invariant i == 0 or every other in 0..@size {
       other / group_size != indexes[i - 1] / group_size
-        or @has_score(other, lanes[other % group_size], query, offset)
+        or @has_score(other, lanes[other % group_size], query, mean_dot)
     }
 
     if i == 0 or index / group_size != indexes[i - 1] / group_size {
-      lanes = @group_scores(query, offset, index / group_size)
+      lanes = @group_scores(query, mean_dot, index / group_size)
     }
 
     scores[i] = lanes[index % group_size]
   }
 }
 
-fn Collection.group_scores(self, query: [Block], offset: Offset?, number: Size) -> Scores {
+fn Collection.group_scores(self, query: [Block], mean_dot: MeanDot?, number: Size) -> Scores {
   require number * group_size < @size, query.size == block_count(@dimensions)
 
   claim never panics
   claim every index in 0..@size {
     index / group_size != number
-      or is_score_with(result[index % group_size], @terms_at(query, index), offset)
+      or is_score_with(result[index % group_size], @terms_at(query, index), mean_dot)
   }
 
-  score_group_with(query, @group(number), @format, offset)
+  score_group_with(query, @group(number), @format, mean_dot)
 }
 
 fn Collection.group(self, number: Size) -> [u8] { @groups.chunk(number, @bytes_per_group()) }

@@ -15,7 +15,7 @@ import ./core/block {
 import ./core/element
 import ./core/group { group_size, read_lane, vector_in, write_vector }
 import ./core/nearest { is_held, nearest_code, zero_stays_zero }
-import ./core/offset { Offset, is_score_with }
+import ./core/mean_dot { MeanDot, is_score_with }
 import ./core/products { defined_sum, sum_of_products }
 import ./core/quantize {
   best_scale_holds_them, decoded_value_is_held, held_value_is_kept, is_best_tried, is_storable,
@@ -289,19 +289,19 @@ spec fn Vector.terms_with(self, other: Vector) -> [Term] {
 }
 
 // What a mean adds to each of this query's scores.
-fn Vector.offset_for(self, mean: Vector?) -> Offset? {
+fn Vector.mean_dot(self, mean: Vector?) -> MeanDot? {
   require if mean is some(vector) { vector.size == @size }
 
   claim never panics
   claim (result is none) == (mean is none)
-  claim if mean is some(vector) and result is some(offset) {
-    offset.exact.value() == exact_dot(self, vector, @size)
-      and identical(offset.estimate, estimate_of(@terms_with(vector), block_count(@size)))
+  claim if mean is some(vector) and result is some(dot) {
+    dot.exact.value() == exact_dot(self, vector, @size)
+      and identical(dot.estimate, estimate_of(@terms_with(vector), block_count(@size)))
   }
 
   vector = try mean
   proof terms_make_the_dot(self, vector)
-  Offset.new(@blocks(), vector.packed, vector.format)
+  MeanDot.new(@blocks(), vector.packed, vector.format)
 }
 
 // The packed blocks, which core/block.stet describes. They don't include the size or the format.

@@ -8,10 +8,10 @@ import ./digits { Sums, sums_of_products }
 import ./element { Format }
 import ./estimate { Estimate }
 import ./group { Lane, group_in, group_size, lane_of }
-import ./offset { Offset, is_score_with, max_blocks }
+import ./mean_dot { MeanDot, is_score_with, max_blocks }
 import ./terms {
-  Term, double_total, exact_total, fits_in_doubles, is_double_total, is_score, reach_of,
-  term_is_in_range, term_of, terms_of,
+  Term, double_total, exact_total, fits_in_doubles, is_double_total, is_score_without_mean,
+  reach_of, term_is_in_range, term_of, terms_of,
 }
 
 pub type Scores = [F64; group_size]
@@ -40,37 +40,40 @@ fn Draft.blank() -> Draft {
 pub fn score_group(query: [Block], group: [u8], format: Format) -> Scores {
   require group.size == query.size * packed_size(format) * group_size
 
-  claim every lane, score in result { is_score(score, lane_terms(query, group, lane, format)) }
+  claim every lane, score in result {
+    is_score_without_mean(score, lane_terms(query, group, lane, format))
+  }
+
   tested claim same as wide_scores
 
-  narrow_scores(query, group, format).settled(Accumulator.new(), query, group, format)
+  draft_in_doubles(query, group, format).settled(Accumulator.new(), query, group, format)
 }
 
-// The same, with any offset added before that rounding.
-pub fn score_group_with(query: [Block], group: [u8], format: Format, offset: Offset?) -> Scores {
+// The same, with any mean's dot product added before that rounding.
+pub fn score_group_with(query: [Block], group: [u8], format: Format, mean_dot: MeanDot?) -> Scores {
   require group.size == query.size * packed_size(format) * group_size
 
   claim every lane, score in result {
-    is_score_with(score, lane_terms(query, group, lane, format), offset)
+    is_score_with(score, lane_terms(query, group, lane, format), mean_dot)
   }
 
-  added = offset else return score_group(query, group, format)
-  draft = add_to_each(narrow_scores(query, group, format), added.estimate)
+  added = mean_dot else return score_group(query, group, format)
+  draft = add_to_each(draft_in_doubles(query, group, format), added.estimate)
   draft.settled(added.exact, query, group, format)
 }
 
-// Adds an offset to exact totals, and rounds each sum once. A sum is in doubt if it's so near a
-// tie, or so near zero, that the estimate can't say how it rounds.
-simd fn add_to_each(totals: Draft, offset: Estimate) -> Draft {
+// Adds a mean's dot product to exact totals, and rounds each sum once. A sum is in doubt if it's so
+// near a tie, or so near zero, that the estimate can't say how it rounds.
+simd fn add_to_each(totals: Draft, mean_dot: Estimate) -> Draft {
   claim every lane, score in result.scores {
-    sum = offset.plus(totals.scores[lane])
+    sum = mean_dot.plus(totals.scores[lane])
     identical(score, sum.bounds().0)
       and result.in_doubt[lane] == (totals.in_doubt[lane] or not sum.is_sure())
   }
 
   var draft = totals
   for lane in 0..group_size {
-    (lower, upper) = offset.plus(totals.scores[lane]).bounds()
+    (lower, upper) = mean_dot.plus(totals.scores[lane]).bounds()
     draft.scores[lane] = lower
     draft.in_doubt[lane] = totals.in_doubt[lane] | (lower != upper)
   }
@@ -164,7 +167,7 @@ fn Draft.doubtful_lanes(self) -> List<Lane> {
 // A vector's exponents are usually so close that its total only uses a few dozen bits of the wide
 // accumulator. A double holds those exactly, and is much faster. A lane is in doubt if it might not
 // have.
-simd fn narrow_scores(query: [Block], group: [u8], format: Format) -> Draft {
+simd fn draft_in_doubles(query: [Block], group: [u8], format: Format) -> Draft {
   require group.size == query.size * packed_size(format) * group_size
 
   claim every lane, score in result.scores {

@@ -29,13 +29,13 @@ test "doubles are used for just as long as they're exact" {
     group = group_with([one_unit(large), one_unit(whole), one_unit(large, true)], lane)
     expect score_group(query, group, :fp8)[lane] == 1.0
     in_doubt: List<Lane> = if gap >= 52 { [lane] } else { [] }
-    expect narrow_scores(query, group, :fp8).doubtful_lanes() == in_doubt
+    expect draft_in_doubles(query, group, :fp8).doubtful_lanes() == in_doubt
   }
 }
 
 test "a block of zeros doesn't call for the wide accumulator, though its scale is the smallest" {
   group = group_with([Block { scale: 0, codes: [0; block_size] }, one_unit(whole)], 0)
-  draft = narrow_scores([one_unit(whole); 2], group, :fp8)
+  draft = draft_in_doubles([one_unit(whole); 2], group, :fp8)
   expect draft.doubtful_lanes() == [] and draft.scores[0] == 1.0
 }
 
@@ -45,11 +45,11 @@ test "an ordinary mean doesn't call for the wide accumulator, though no double h
   for gap in 0..=120 {
     query = List.filled_by(24, _ => random_block(edit rng, whole))
     mean = List.filled_by(24, i => random_block(edit rng, whole - u8(i % 2 * gap)))
-    offset = Offset.new(query, read_lane(group_with(mean, 0), 0), :fp8)
+    mean_dot = MeanDot.new(query, read_lane(group_with(mean, 0), 0), :fp8)
     group = group_with(List.filled_by(24, _ => random_block(edit rng, whole - 3)), gap % group_size)
-    draft = add_to_each(narrow_scores(query, group, :fp8), offset.estimate)
+    draft = add_to_each(draft_in_doubles(query, group, :fp8), mean_dot.estimate)
     expect draft.doubtful_lanes() == []
-    expect draft.scores == Draft.blank().settled(offset.exact, query, group, :fp8)
+    expect draft.scores == Draft.blank().settled(mean_dot.exact, query, group, :fp8)
   }
 }
 

@@ -72,7 +72,7 @@ pub spec fn is_double_total(score: F64, terms: [Term]) -> Bool {
 }
 
 // A vector's own terms decide how they're added up, whatever vectors are kept beside it.
-pub spec fn is_score(score: F64, terms: [Term]) -> Bool {
+pub spec fn is_score_without_mean(score: F64, terms: [Term]) -> Bool {
   if fits_in_doubles(terms) { return is_double_total(score, terms) }
   identical(score, to_double(exact_total(terms, terms.size)))
 }

@@ -17,7 +17,7 @@ proof fn finds_each_term(query: [Block], group: [u8], number: Int, sums: Sums, f
   }
 }
 
-// What `narrow_scores` knows of a lane after `count` terms.
+// What `draft_in_doubles` knows of a lane after `count` terms.
 spec fn is_tracked(terms: [Term], count: Int, total: F64, reach: F64, grain: F64) -> Bool {
   require 0 <= count <= terms.size
 

@@ -5,18 +5,20 @@ import ./block { Block, codes_of, bytes_of_block, packed_size, unit_value }
 import ./element { Format }
 import ./estimate { Estimate }
 import ./products { sum_of_products }
-import ./terms { Term, double_total, estimate_of, exact_total, fits_in_doubles, is_score, terms_of }
+import ./terms {
+  Term, double_total, estimate_of, exact_total, fits_in_doubles, is_score_without_mean, terms_of,
+}
 
 // No vector has more blocks than this.
 pub const max_blocks = 1 << 51
 
 // It isn't rounded, since a score that it's added to may only be rounded once. The estimate is of
 // the same total, and is much faster to add.
-pub type Offset { pub readonly exact: Accumulator, pub readonly estimate: Estimate }
+pub type MeanDot { pub readonly exact: Accumulator, pub readonly estimate: Estimate }
   claim @exact.is_within(max_blocks)
 
 // The mean is a packed vector in this format.
-pub simd fn Offset.new(query: [Block], mean: [u8], format: Format) -> Offset {
+pub simd fn MeanDot.new(query: [Block], mean: [u8], format: Format) -> MeanDot {
   require mean.size == query.size * packed_size(format)
 
   spec terms = terms_of(query, mean, format)
@@ -36,12 +38,12 @@ pub simd fn Offset.new(query: [Block], mean: [u8], format: Format) -> Offset {
     estimate = estimate.plus(F64(sum) * (unit_value(left.scale) * unit_value(right.scale)))
   }
 
-  Offset { exact, estimate }
+  MeanDot { exact, estimate }
 }
 
-// The score is the total of the terms and of any offset.
-pub spec fn is_score_with(score: F64, terms: [Term], offset: Offset?) -> Bool {
-  added = offset else return is_score(score, terms)
+// The score is the total of the terms and of any mean's dot product.
+pub spec fn is_score_with(score: F64, terms: [Term], mean_dot: MeanDot?) -> Bool {
+  added = mean_dot else return is_score_without_mean(score, terms)
   sum = added.estimate.plus(double_total(terms, terms.size))
   if fits_in_doubles(terms) and sum.is_sure() { return sum.rounds_to(score) }
   identical(score, to_double(added.exact.value() + exact_total(terms, terms.size)))
