@@ -34,7 +34,7 @@ spec fn Catalog.has_score(self, id: u64, score: F64, query: Vector, mean_dot: Me
   require query.size == @dimensions()
 
   @packed_under(id) is some(packed)
-    and is_score_with(score, terms_of(query.blocks(), packed, @format()), mean_dot)
+    and is_score(score, terms_of(query.blocks(), packed, @format()), mean_dot)
     and @held.position(id) is some(index)
     and @vectors.has_score(index, score, query.blocks(), mean_dot)
 }

@@ -147,7 +147,7 @@ spec fn Collection.has_score(
 ) -> Bool {
   require 0 <= index < @size, query.size == block_count(@dimensions)
 
-  is_score_with(score, @terms_at(query, index), mean_dot)
+  is_score(score, @terms_at(query, index), mean_dot)
     and identical(score, @group_scores(query, mean_dot, index / group_size)[index % group_size])
 }
 
@@ -298,10 +298,10 @@ fn Collection.group_scores(self, query: [Block], mean_dot: MeanDot?, number: Siz
   claim never panics
   claim every index in 0..@size {
     index / group_size != number
-      or is_score_with(result[index % group_size], @terms_at(query, index), mean_dot)
+      or is_score(result[index % group_size], @terms_at(query, index), mean_dot)
   }
 
-  score_group_with(query, @group(number), @format, mean_dot)
+  score_group(query, @group(number), @format, mean_dot)
 }
 
 fn Collection.group(self, number: Size) -> [u8] { @groups.chunk(number, @bytes_per_group()) }

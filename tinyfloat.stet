@@ -15,14 +15,14 @@ import ./core/block {
 import ./core/element
 import ./core/group { group_size, read_lane, vector_in, write_vector }
 import ./core/nearest { is_held, nearest_code, zero_stays_zero }
-import ./core/mean_dot { MeanDot, is_score_with }
+import ./core/mean_dot { MeanDot }
 import ./core/products { defined_sum, sum_of_products }
 import ./core/quantize {
   best_scale_holds_them, decoded_value_is_held, held_value_is_kept, is_best_tried, is_storable,
   limit, quantize,
 }
 import ./core/ranking
-import ./core/scan { Scores, score_group_with }
+import ./core/scan { Scores, is_score, score_group }
 import ./core/terms { Term, estimate_of, exact_total, is_double_total, terms_of }
 
 // `:fp4`, `:fp6` or `:fp8`. Each can hold every value of the narrower ones.

@@ -4,7 +4,9 @@
 // relies on each operation rounding as IEEE 754 says, in the order written, and none overflowing.
 
 // The true total is high + low + the parts that were dropped, whose magnitudes add up to `lost`.
-pub type Estimate { high: F64, low: F64, lost: F64 }
+// It's a `check` so that tests can't make one up. Otherwise the tested claim on `score_group` would
+// be tried with a MeanDot whose estimate isn't of its exact total.
+pub check Estimate { high: F64, low: F64, lost: F64 }
 
 pub fn Estimate.zero() -> Estimate { Estimate { high: 0.0, low: 0.0, lost: 0.0 } }
 

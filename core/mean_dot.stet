@@ -5,9 +5,7 @@ import ./block { Block, codes_of, bytes_of_block, packed_size, unit_value }
 import ./element { Format }
 import ./estimate { Estimate }
 import ./products { sum_of_products }
-import ./terms {
-  Term, double_total, estimate_of, exact_total, fits_in_doubles, is_score_without_mean, terms_of,
-}
+import ./terms { Term, double_total, estimate_of, exact_total, fits_in_doubles, terms_of }
 
 // No vector has more blocks than this.
 pub const max_blocks = 1 << 51
@@ -41,9 +39,8 @@ pub simd fn MeanDot.new(query: [Block], mean: [u8], format: Format) -> MeanDot {
   MeanDot { exact, estimate }
 }
 
-// The score is the total of the terms and of any mean's dot product.
-pub spec fn is_score_with(score: F64, terms: [Term], mean_dot: MeanDot?) -> Bool {
-  added = mean_dot else return is_score_without_mean(score, terms)
+// The score is the total of the terms and of the mean's dot product.
+pub spec fn is_score_with_mean(score: F64, terms: [Term], added: MeanDot) -> Bool {
   sum = added.estimate.plus(double_total(terms, terms.size))
   if fits_in_doubles(terms) and sum.is_sure() { return sum.rounds_to(score) }
   identical(score, to_double(added.exact.value() + exact_total(terms, terms.size)))

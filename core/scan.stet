@@ -1,6 +1,9 @@
 // Scores each vector of a group against a query.
+//
+// Every score is first drafted in doubles, which is fast and nearly always right. Those that are in
+// doubt are then settled in the wide accumulator.
 
-part proofs/lanes
+part proofs/lanes, proofs/reference
 
 import ./accumulator { Accumulator, to_double }
 import ./block { Block, bytes_of_block, packed_size, unit_value }
@@ -8,7 +11,7 @@ import ./digits { Sums, sums_of_products }
 import ./element { Format }
 import ./estimate { Estimate }
 import ./group { Lane, group_in, group_size, lane_of }
-import ./mean_dot { MeanDot, is_score_with, max_blocks }
+import ./mean_dot { MeanDot, is_score_with_mean, max_blocks }
 import ./terms {
   Term, double_total, exact_total, fits_in_doubles, is_double_total, is_score_without_mean,
   reach_of, term_is_in_range, term_of, terms_of,
@@ -29,78 +32,61 @@ spec fn lane_terms(query: [Block], group: [u8], lane: Lane, format: Format) -> [
   terms_of(query, lane_of(group, lane), format)
 }
 
+// The score is the total of the terms, and of any mean's dot product.
+pub spec fn is_score(score: F64, terms: [Term], mean_dot: MeanDot?) -> Bool {
+  added = mean_dot else return is_score_without_mean(score, terms)
+  is_score_with_mean(score, terms, added)
+}
+
 // Scores that were worked out in doubles. One that's in doubt may be wrong.
 data Draft { scores: Scores, in_doubt: [Bool; group_size] }
 
-fn Draft.blank() -> Draft {
-  Draft { scores: [0.0; group_size], in_doubt: [true; group_size] }
-}
-
-// The exact dot product of the query with each lane, rounded once.
-pub fn score_group(query: [Block], group: [u8], format: Format) -> Scores {
+// The query's exact dot product with each lane, plus that with any mean, rounded once.
+pub fn score_group(query: [Block], group: [u8], format: Format, mean_dot: MeanDot?) -> Scores {
   require group.size == query.size * packed_size(format) * group_size
 
   claim every lane, score in result {
-    is_score_without_mean(score, lane_terms(query, group, lane, format))
+    is_score(score, lane_terms(query, group, lane, format), mean_dot)
   }
 
-  tested claim same as wide_scores
+  tested claim same as reference_scores
 
-  draft_in_doubles(query, group, format).settled(Accumulator.new(), query, group, format)
+  var draft = draft_in_doubles(query, group, format)
+  if mean_dot is some(added) { draft = draft.plus(added.estimate) }
+  draft.settled(query, group, format, mean_dot)
 }
 
-// The same, with any mean's dot product added before that rounding.
-pub fn score_group_with(query: [Block], group: [u8], format: Format, mean_dot: MeanDot?) -> Scores {
-  require group.size == query.size * packed_size(format) * group_size
-
-  claim every lane, score in result {
-    is_score_with(score, lane_terms(query, group, lane, format), mean_dot)
-  }
-
-  added = mean_dot else return score_group(query, group, format)
-  draft = add_to_each(draft_in_doubles(query, group, format), added.estimate)
-  draft.settled(added.exact, query, group, format)
-}
-
-// Adds a mean's dot product to exact totals, and rounds each sum once. A sum is in doubt if it's so
+// Adds a mean's dot product to each score, and rounds each sum once. A sum is in doubt if it's so
 // near a tie, or so near zero, that the estimate can't say how it rounds.
-simd fn add_to_each(totals: Draft, mean_dot: Estimate) -> Draft {
+simd fn Draft.plus(self, added: Estimate) -> Draft {
   claim every lane, score in result.scores {
-    sum = mean_dot.plus(totals.scores[lane])
+    sum = added.plus(@scores[lane])
     identical(score, sum.bounds().0)
-      and result.in_doubt[lane] == (totals.in_doubt[lane] or not sum.is_sure())
+      and result.in_doubt[lane] == (@in_doubt[lane] or not sum.is_sure())
   }
 
-  var draft = totals
+  var draft = self
   for lane in 0..group_size {
-    (lower, upper) = mean_dot.plus(totals.scores[lane]).bounds()
+    (lower, upper) = added.plus(@scores[lane]).bounds()
     draft.scores[lane] = lower
-    draft.in_doubt[lane] = totals.in_doubt[lane] | (lower != upper)
+    draft.in_doubt[lane] = @in_doubt[lane] | (lower != upper)
   }
 
   draft
 }
 
-fn wide_scores(query: [Block], group: [u8], format: Format) -> Scores {
-  require group.size == query.size * packed_size(format) * group_size
-
-  claim every lane, score in result {
-    identical(score, to_double(exact_total(lane_terms(query, group, lane, format), query.size)))
-  }
-
-  Draft.blank().settled(Accumulator.new(), query, group, format)
-}
-
-// Works out each score that's in doubt in a wide accumulator, which begins at `start`. That's slow,
-// so the other lanes are left as they are.
+// Works out each score that's in doubt again, in a wide accumulator. That's slow, so the other
+// lanes are left as they are.
 simd fn Draft.settled(
   self,
-  start: Accumulator,
   query: [Block],
   group: [u8],
   format: Format,
+  mean_dot: MeanDot?,
 ) -> Scores {
   require group.size == query.size * packed_size(format) * group_size
+
+  spec start = starting_total(mean_dot)
 
   claim every lane, score in result {
     total = exact_total(lane_terms(query, group, lane, format), query.size)
@@ -110,7 +96,7 @@ simd fn Draft.settled(
   if @in_doubt == [false; group_size] { return @scores }
 
   lanes = @doubtful_lanes()
-  var totals = List.filled(lanes.size, start)
+  var totals = List.filled(lanes.size, starting_total(mean_dot))
   for number, query_block in query {
     invariant every i, total in totals {
       total.value()
@@ -150,6 +136,10 @@ simd fn Draft.settled(
   }
 
   scores
+}
+
+fn starting_total(mean_dot: MeanDot?) -> Accumulator {
+  if mean_dot is some(added) { added.exact } else { Accumulator.new() }
 }
 
 fn Draft.doubtful_lanes(self) -> List<Lane> {

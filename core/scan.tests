@@ -27,7 +27,7 @@ test "doubles are used for just as long as they're exact" {
     lane = gap % group_size
     large = whole + u8(gap)
     group = group_with([one_unit(large), one_unit(whole), one_unit(large, true)], lane)
-    expect score_group(query, group, :fp8)[lane] == 1.0
+    expect score_group(query, group, :fp8, none)[lane] == 1.0
     in_doubt: List<Lane> = if gap >= 52 { [lane] } else { [] }
     expect draft_in_doubles(query, group, :fp8).doubtful_lanes() == in_doubt
   }
@@ -47,9 +47,9 @@ test "an ordinary mean doesn't call for the wide accumulator, though no double h
     mean = List.filled_by(24, i => random_block(edit rng, whole - u8(i % 2 * gap)))
     mean_dot = MeanDot.new(query, read_lane(group_with(mean, 0), 0), :fp8)
     group = group_with(List.filled_by(24, _ => random_block(edit rng, whole - 3)), gap % group_size)
-    draft = add_to_each(draft_in_doubles(query, group, :fp8), mean_dot.estimate)
+    draft = draft_in_doubles(query, group, :fp8).plus(mean_dot.estimate)
     expect draft.doubtful_lanes() == []
-    expect draft.scores == Draft.blank().settled(mean_dot.exact, query, group, :fp8)
+    expect draft.scores == reference_scores(query, group, :fp8, mean_dot)
   }
 }
 
