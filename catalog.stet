@@ -124,12 +124,12 @@ pub fn Catalog.put(edit self, id: u64, vector: Vector) -> ignorable Bool
 
   claim @is_like(old self)
 
+  @vectors.check_fits(vector)
   if @held.position(id) is some(index) {
     @vectors.overwrite(index, vector)
     return true
   }
 
-  @vectors.check_fits(vector)
   @vectors.append(vector)
   @held.add(id)
   false

@@ -79,16 +79,15 @@ fn Collection.check_fits(self, vector: Vector) fails WrongSize | WrongFormat {
 }
 
 // Replaces the vector at an index.
-fn Collection.overwrite(edit self, index: Size, vector: Vector) fails WrongSize | WrongFormat {
-  require index < @size
+fn Collection.overwrite(edit self, index: Size, vector: Vector) {
+  require index < @size, vector.size == @dimensions, vector.format == @format
 
-  claim if fails { identical(self, old self) } else { @packed_at(index) == vector.packed }
+  claim @packed_at(index) == vector.packed
   claim @size == old @size and @format == old @format and @dimensions == old @dimensions
   claim every other in 0..@size {
     other == index or @packed_at(other) == (old self).packed_at(other)
   }
 
-  @check_fits(vector)
   write_vector(edit @groups, index, vector.packed)
 }
 
