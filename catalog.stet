@@ -167,12 +167,12 @@ pub fn Catalog.best(self, query: Vector, count: Size, mean: Vector? = none) -> L
     expected == @dimensions() and found == @wrong_size(query, mean)
   }
 
-  claim if succeeds and ranking.has_no_nan(@vectors.scores_with(query, query.mean_dot(mean))) {
+  claim if succeeds and ranking.has_no_nan(@vectors.scores_of(:all, query, query.mean_dot(mean))) {
     @are_best(result, query, query.mean_dot(mean), @held.keys(), count)
   }
 
   @check_sizes(query, mean)
-  best_hits(@vectors.scores_with(query, query.mean_dot(mean)), count, index => @id_at(index))
+  best_hits(@vectors.scores_of(:all, query, query.mean_dot(mean)), count, index => @id_at(index))
 }
 
 // Like `best`, but of just the vectors under these ids, which can be in any order. A repeated id
@@ -191,13 +191,15 @@ pub fn Catalog.best_among(
   }
 
   claim if succeeds
-      and ranking.has_no_nan(@vectors.scores_at(query, query.mean_dot(mean), @indexes_of(ids))) {
+      and ranking.has_no_nan(
+        @vectors.scores_of(:listed(@indexes_of(ids)), query, query.mean_dot(mean))
+      ) {
     @are_best(result, query, query.mean_dot(mean), ids, count)
   }
 
   @check_sizes(query, mean)
   indexes = @indexes_of(ids)
-  scores = @vectors.scores_at(query, query.mean_dot(mean), indexes)
+  scores = @vectors.scores_of(:listed(indexes), query, query.mean_dot(mean))
   best_hits(scores, count, i => @id_at(try indexes.get(i)))
 }
 
@@ -213,8 +215,10 @@ pub proof fn both_searches_agree(
 
   spec mean_dot = query.mean_dot(mean)
 
-  claim if ranking.has_no_nan(catalog.vectors.scores_with(query, mean_dot))
-      and ranking.has_no_nan(catalog.vectors.scores_at(query, mean_dot, catalog.indexes_of(ids)))
+  claim if ranking.has_no_nan(catalog.vectors.scores_of(:all, query, mean_dot))
+      and ranking.has_no_nan(
+        catalog.vectors.scores_of(:listed(catalog.indexes_of(ids)), query, mean_dot)
+      )
       and catalog.best(query, counts.0, mean) returns of_all
       and catalog.best_among(query, ids, counts.1, mean) returns of_some {
     every first in of_all {

@@ -150,11 +150,19 @@ spec fn Collection.has_score(
     and identical(score, @group_scores(query, mean_dot, index / group_size)[index % group_size])
 }
 
-spec fn Collection.are_scores(self, scores: [F64], query: Vector, mean_dot: MeanDot?) -> Bool {
-  require query.size == @dimensions
+spec fn Collection.are_scores(
+  self,
+  scores: [F64],
+  selection: Selection,
+  query: Vector,
+  mean_dot: MeanDot?,
+) -> Bool {
+  require query.size == @dimensions, selection.is_within(@size)
 
-  scores.size == @size
-    and every index, score in scores { @has_score(index, score, query.blocks(), mean_dot) }
+  scores.size == selection.count(@size) and every i, score in scores {
+    index = if selection is :listed(indexes) { indexes[i] } else { i }
+    @has_score(index, score, query.blocks(), mean_dot)
+  }
 }
 
 // What `query.dot` gives for each vector, in order. The query can be in any format, and an fp8 one
@@ -167,25 +175,10 @@ pub fn Collection.scores(self, query: Vector) -> List<F64> fails WrongSize {
     problem == WrongSize { expected: @dimensions, found: query.size }
   }
 
-  claim if succeeds { @are_scores(result, query, none) }
+  claim if succeeds { @are_scores(result, :all, query, none) }
 
   query.check_size(@dimensions)
-  @scores_with(query, none)
-}
-
-fn Collection.scores_with(self, query: Vector, mean_dot: MeanDot?) -> List<F64> {
-  require query.size == @dimensions
-
-  claim never panics
-  claim @are_scores(result, query, mean_dot)
-
-  blocks = query.blocks()
-  var scores = List.filled(@size, 0.0)
-  scores.parallel_chunks(batch_size, (start, edit batch) => {
-    @score_batch(blocks, mean_dot, start, edit batch)
-  })
-
-  scores
+  @scores_of(:all, query, none)
 }
 
 // A score is what `dot` returns, or else the total of `dot`'s own terms in doubles that hold it.
@@ -221,8 +214,51 @@ pub fn Collection.best(self, query: Vector, count: Size) -> List<Hit> fails Wron
   ranking.highest(@scores(query), count, index => u64(index))
 }
 
-// Scores the vectors from index `start` on, until `scores` is full.
-fn Collection.score_batch(
+// Which vectors to score: all of them, or those at a list of indexes.
+type Selection = all | listed([Size])
+
+fn Selection.count(self, collection_size: Size) -> Size {
+  match self {
+    :all => collection_size
+    :listed(indexes) => indexes.size
+  }
+}
+
+fn Selection.is_within(self, collection_size: Size) -> Bool {
+  match self {
+    :all => true
+    :listed(indexes) => indexes.all(index => index < collection_size)
+  }
+}
+
+// The score of each selected vector, in order. The cores share the work in batches.
+fn Collection.scores_of(
+  self,
+  selection: Selection,
+  query: Vector,
+  mean_dot: MeanDot?,
+) -> List<F64> {
+  require query.size == @dimensions, selection.is_within(@size)
+
+  claim never panics
+  claim @are_scores(result, selection, query, mean_dot)
+
+  blocks = query.blocks()
+  var scores = List.filled(selection.count(@size), 0.0)
+  scores.parallel_chunks(batch_size, (start, edit batch) => {
+    match selection {
+      :all => @score_consecutive(blocks, mean_dot, start, edit batch)
+      :listed(indexes) =>
+        @score_listed(blocks, mean_dot, indexes[start..start + batch.size], edit batch)
+    }
+  })
+
+  scores
+}
+
+// Scores the vectors from index `start` on, until `scores` is full, a whole group at a time.
+// Picking out each score, as `score_listed` does, would slow a search of short vectors by a third.
+fn Collection.score_consecutive(
   self,
   query: [Block],
   mean_dot: MeanDot?,
@@ -242,25 +278,9 @@ fn Collection.score_batch(
   }
 }
 
-// The scores of the vectors at some indexes. Scoring a whole group costs about as much as reading
-// one vector out of it, so this scores each group that they touch, and just once if they're sorted.
-fn Collection.scores_at(self, query: Vector, mean_dot: MeanDot?, indexes: [Size]) -> List<F64> {
-  require query.size == @dimensions, every index in indexes { index < @size }
-
-  claim never panics
-  claim result.size == indexes.size
-  claim every i, score in result { @has_score(indexes[i], score, query.blocks(), mean_dot) }
-
-  blocks = query.blocks()
-  var scores = List.filled(indexes.size, 0.0)
-  scores.parallel_chunks(batch_size, (start, edit batch) => {
-    @score_indexes(blocks, mean_dot, indexes[start..start + batch.size], edit batch)
-  })
-
-  scores
-}
-
-fn Collection.score_indexes(
+// Scores the vectors at some indexes. Scoring a whole group costs about as much as reading one
+// vector out of it, so this scores each group that they touch, and just once if they're sorted.
+fn Collection.score_listed(
   self,
   query: [Block],
   mean_dot: MeanDot?,
