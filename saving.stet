@@ -22,12 +22,12 @@ type Header { format: Format, dimensions: Size, count: Size }
 fn entry_size(dimensions: Size, format: Format) -> Int { id_size + byte_size(dimensions, format) }
 
 // The spec functions spell out the layout's numbers, so that a slip in a constant breaks a proof.
-spec fn Header.fits(self, entries: [u8]) -> Bool {
+spec fn Header.has_defined_length(self, entries: [u8]) -> Bool {
   entries.size == @count * (8 + byte_size(@dimensions, @format))
 }
 
-spec fn Header.entry_in(self, entries: [u8], place: Int) -> [u8] {
-  require @fits(entries), 0 <= place < @count
+spec fn Header.defined_entry(self, entries: [u8], place: Int) -> [u8] {
+  require @has_defined_length(entries), 0 <= place < @count
 
   claim result.size == 8 + byte_size(@dimensions, @format)
 
@@ -35,24 +35,26 @@ spec fn Header.entry_in(self, entries: [u8], place: Int) -> [u8] {
   entries[place * size..(place + 1) * size]
 }
 
-spec fn Header.id_in(self, entries: [u8], place: Int) -> u64 {
-  require @fits(entries), 0 <= place < @count
+spec fn Header.defined_id(self, entries: [u8], place: Int) -> u64 {
+  require @has_defined_length(entries), 0 <= place < @count
 
-  @entry_in(entries, place).load_le64(0)
+  @defined_entry(entries, place).load_le64(0)
 }
 
-spec fn Header.packed_in(self, entries: [u8], place: Int) -> [u8] {
-  require @fits(entries), 0 <= place < @count
+spec fn Header.defined_packed(self, entries: [u8], place: Int) -> [u8] {
+  require @has_defined_length(entries), 0 <= place < @count
 
-  @entry_in(entries, place)[8..]
+  @defined_entry(entries, place)[8..]
 }
 
 // There are `count` entries, their ids rise, and no vector has a value in its padding.
 spec fn Header.are_valid(self, entries: [u8]) -> Bool {
-  @fits(entries)
-    and (every place in 1..@count { @id_in(entries, place - 1) < @id_in(entries, place) })
+  @has_defined_length(entries)
+    and (every place in 1..@count {
+      @defined_id(entries, place - 1) < @defined_id(entries, place)
+    })
     and every place in 0..@count {
-      has_zero_padding(@packed_in(entries, place), @dimensions, @format)
+      has_zero_padding(@defined_packed(entries, place), @dimensions, @format)
     }
 }
 
@@ -81,9 +83,9 @@ spec fn Header.describes(self, bytes: [u8]) -> Bool {
 }
 
 spec fn Catalog.has_entries(self, entries: [u8]) -> Bool {
-  @header().fits(entries) and every place, id in @ids() {
-    @header().id_in(entries, place) == id
-      and @packed_under(id) == @header().packed_in(entries, place)
+  @header().has_defined_length(entries) and every place, id in @ids() {
+    @header().defined_id(entries, place) == id
+      and @packed_under(id) == @header().defined_packed(entries, place)
   }
 }
 
@@ -92,7 +94,7 @@ spec fn Catalog.is_saved_as(self, bytes: [u8]) -> Bool {
 }
 
 fn Header.has_length(self, entries: [u8]) -> Bool {
-  claim result == @fits(entries)
+  claim result == @has_defined_length(entries)
 
   entries.size == i128(@count) * entry_size(@dimensions, @format)
 }
@@ -137,8 +139,8 @@ fn Catalog.write_entries(self, edit entries: [u8]) {
   for index in 0..@size() {
     invariant every at, saved in @ids() {
       if @held.position(saved) is some(done) and done < index {
-        @header().id_in(entries, at) == saved
-          and @header().packed_in(entries, at) == @vectors.packed_at(done)
+        @header().defined_id(entries, at) == saved
+          and @header().defined_packed(entries, at) == @vectors.packed_at(done)
       }
     }
 
@@ -152,11 +154,11 @@ fn Catalog.write_entries(self, edit entries: [u8]) {
 fn Header.write_entry(self, edit entries: [u8], place: Size, id: u64, packed: [u8]) {
   require @has_length(entries), place < @count, packed.size == byte_size(@dimensions, @format)
 
-  claim @id_in(entries, place) == id and @packed_in(entries, place) == packed
+  claim @defined_id(entries, place) == id and @defined_packed(entries, place) == packed
   claim every other in 0..@count {
     other == place
-      or (@id_in(entries, other) == @id_in(old entries, other)
-        and @packed_in(entries, other) == @packed_in(old entries, other))
+      or (@defined_id(entries, other) == @defined_id(old entries, other)
+        and @defined_packed(entries, other) == @defined_packed(old entries, other))
   }
 
   edit entry = entries.chunk(place, entry_size(@dimensions, @format))
@@ -213,11 +215,13 @@ pub fn Catalog.from_bytes(bytes: [u8]) -> Catalog fails BadCatalog {
 fn checked_header(bytes: [u8]) -> Header fails BadCatalog {
   claim never panics
   claim if succeeds {
-    result.begins(bytes) and result.fits(entries_in(bytes)) and has_checksum(bytes)
+    result.begins(bytes) and result.has_defined_length(entries_in(bytes)) and has_checksum(bytes)
   }
 
   claim every header: Header {
-    if header.begins(bytes) and header.fits(entries_in(bytes)) and has_checksum(bytes) {
+    if header.begins(bytes)
+        and header.has_defined_length(entries_in(bytes))
+        and has_checksum(bytes) {
       succeeds and result == header
     }
   }
@@ -252,14 +256,14 @@ fn Header.check_entries(self, entries: [u8]) fails BadCatalog {
   claim succeeds == @are_valid(entries)
 
   for place in 0..@count {
-    id = @id_at(entries, place)
+    id = @read_id(entries, place)
     if place > 0 {
-      previous = @id_at(entries, place - 1)
+      previous = @read_id(entries, place - 1)
       if id == previous { fail :repeated_id(id) }
       if id < previous { fail :id_out_of_order(id) }
     }
 
-    check_padding(@packed_at(entries, place), @dimensions, @format) catch _ {
+    check_padding(@read_packed(entries, place), @dimensions, @format) catch _ {
       fail :nonzero_padding(id)
     }
   }
@@ -274,20 +278,20 @@ fn Header.read_entries(self, entries: [u8]) -> Catalog {
   for place in 0..@count {
     invariant if @are_valid(entries) { catalog.header() == Header { ..self, count: place } }
     invariant not @are_valid(entries) or every done in 0..place {
-      catalog.held.key_at(done) == @id_in(entries, done)
-        and catalog.packed_under(@id_in(entries, done)) == @packed_in(entries, done)
+      catalog.held.key_at(done) == @defined_id(entries, done)
+        and catalog.packed_under(@defined_id(entries, done)) == @defined_packed(entries, done)
     }
 
     proof if @are_valid(entries) {
       earlier_ids_are_lower(self, entries, place)
-      prove catalog.held.position(@id_in(entries, place)) is none
+      prove catalog.held.position(@defined_id(entries, place)) is none
     }
 
-    vector = Vector.from_bytes(@packed_at(entries, place), @dimensions, @format) catch _ {
+    vector = Vector.from_bytes(@read_packed(entries, place), @dimensions, @format) catch _ {
       panic("the entries have been checked")
     }
 
-    _ = catalog.put(@id_at(entries, place), vector) catch _ {
+    _ = catalog.put(@read_id(entries, place), vector) catch _ {
       panic("the vector has the catalog's size and format")
     }
   }
@@ -296,18 +300,18 @@ fn Header.read_entries(self, entries: [u8]) -> Catalog {
   catalog
 }
 
-fn Header.id_at(self, entries: [u8], place: Size) -> u64 {
+fn Header.read_id(self, entries: [u8], place: Size) -> u64 {
   require @has_length(entries), place < @count
 
-  claim result == @id_in(entries, place)
+  claim result == @defined_id(entries, place)
 
   entries.chunk(place, entry_size(@dimensions, @format)).load_le64(0)
 }
 
-fn Header.packed_at(self, entries: [u8], place: Size) -> [u8] {
+fn Header.read_packed(self, entries: [u8], place: Size) -> [u8] {
   require @has_length(entries), place < @count
 
-  claim result == @packed_in(entries, place)
+  claim result == @defined_packed(entries, place)
 
   entries.chunk(place, entry_size(@dimensions, @format))[id_size..]
 }

@@ -6,7 +6,7 @@ proof fn earlier_ids_are_lower(header: Header, entries: [u8], place: Int) {
   require header.are_valid(entries), 0 <= place < header.count
 
   claim every earlier in 0..place {
-    header.id_in(entries, earlier) < header.id_in(entries, place)
+    header.defined_id(entries, earlier) < header.defined_id(entries, place)
   }
 
   if place > 0 { earlier_ids_are_lower(header, entries, place - 1) }
@@ -50,10 +50,12 @@ proof fn same_vectors_same_ids(first: Catalog, second: Catalog) {
 
 // The first `count` entries have no byte that isn't in an id or a vector.
 proof fn same_entries(header: Header, left: [u8], right: [u8], count: Int) {
-  require header.fits(left), header.fits(right), 0 <= count <= header.count
+  require header.has_defined_length(left),
+    header.has_defined_length(right),
+    0 <= count <= header.count
   require every place in 0..count {
-    header.id_in(left, place) == header.id_in(right, place)
-      and header.packed_in(left, place) == header.packed_in(right, place)
+    header.defined_id(left, place) == header.defined_id(right, place)
+      and header.defined_packed(left, place) == header.defined_packed(right, place)
   }
 
   spec end = count * (8 + byte_size(header.dimensions, header.format))
