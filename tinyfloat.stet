@@ -5,7 +5,7 @@
 
 pub module
 
-part catalog, collection, saving, proofs/dot, proofs/entries, proofs/repacking
+part catalog, collection, saving, proofs/dot, proofs/entries, proofs/repacking, proofs/saved_layout
 
 import crc { crc32 }
 import ./core/accumulator { Accumulator, to_double }
