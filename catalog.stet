@@ -259,6 +259,8 @@ fn Catalog.id_at(self, index: Size) -> u64? {
   if index < @held.size { @held.key_at(index) } else { none }
 }
 
+// Each score needs an id of its own. As in `ranking.highest`, that's a condition of the claims,
+// because a `require` would be slow, and a `proved require` can stop a calling program's release.
 fn best_hits(scores: [F64], count: Size, id_at: pure fn(Size) -> u64?) -> List<CatalogHit> {
   spec is_rankable = ranking.can_be_ranked(scores, id_at) and every i in 0..scores.size {
     every j in 0..i { id_at(i) != id_at(j) }

@@ -197,6 +197,9 @@ fn Header.check_entries(self, entries: [u8]) fails BadCatalog {
   }
 }
 
+// The entries must have passed `check_entries`. That's a condition of the claim, because a
+// `require` would check them all again, and a `proved require` would have to be proved again by
+// each program that loads a catalog, which can stop its release.
 fn Header.read_entries(self, entries: [u8]) -> Catalog {
   require @has_length(entries)
 

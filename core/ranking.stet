@@ -57,6 +57,10 @@ pub spec fn is_ranking(hits: [Hit], scores: [F64], count: Int, id_at: fn(Size) -
 
 // The `count` highest scores, from the highest. Of equal scores, the one with the lower id comes
 // first.
+//
+// `is_rankable` is a condition of the claims, because a `require` would pass over every score
+// again, and a `proved require` would have to be proved again by each program that searches, which
+// can stop its release.
 pub fn highest(scores: [F64], count: Size, id_at: pure fn(Size) -> u64?) -> List<Hit> {
   spec is_rankable = can_be_ranked(scores, id_at)
 

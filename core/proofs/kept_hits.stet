@@ -11,10 +11,9 @@ spec fn is_next(
   id_at: fn(Size) -> u64?,
 ) -> Bool {
   next.index < scores.size
-    and has_ids(scores.size, id_at)
+    and can_be_ranked(scores, id_at)
     and identical(next.score, scores[next.index])
     and are_best(hits, scores, next.index, count, id_at)
-    and every score in scores { not score.is_nan() }
 }
 
 proof fn heap_is_in_order(hits: [Hit], next: Hit, id_at: fn(Size) -> u64?) {
@@ -72,7 +71,7 @@ proof fn skips_a_hit(hits: [Hit], next: Hit, scores: [F64], count: Int, id_at: f
 }
 
 proof fn hits_can_be_sorted(hits: [Hit], scores: [F64], count: Int, id_at: fn(Size) -> u64?) {
-  require has_no_nan(scores), has_ids(scores.size, id_at)
+  require can_be_ranked(scores, id_at)
   require are_best(hits, scores, scores.size, count, id_at)
 
   claim is_strict_weak_order(hits, (a, b) => is_worse(b, a, id_at))
@@ -85,7 +84,7 @@ proof fn sorting_ranks_them(
   count: Int,
   id_at: fn(Size) -> u64?,
 ) {
-  require has_no_nan(scores), has_ids(scores.size, id_at)
+  require can_be_ranked(scores, id_at)
   require are_best(before, scores, scores.size, count, id_at)
   require is_permutation(after, before), after.sorted((a, b) => is_worse(b, a, id_at))
 
