@@ -29,16 +29,23 @@ release() {
 
 calls=$(sed -n 's/^pub fn call_\(.*\)() {$/\1/p' "$package/callers/each_call.stet")
 
-# Prints a program that makes just the named calls.
-calling() {
-  printf 'import tinyfloat\n\n'
+# Prints a module that makes just the named calls, from a function whose head is the first argument.
+module_calling() {
+  head=$1
+  shift
+  printf 'import search/tinyfloat\n\n'
   for name in "$@"; do
     sed -n "/^pub fn call_$name(/,/^$/p" "$package/callers/each_call.stet"
   done
 
-  echo 'fn main() {'
+  echo "$head {"
   printf '  call_%s()\n' "$@"
   echo '}'
+}
+
+# Prints a program that makes just the named calls.
+calling() {
+  module_calling 'fn main()' "$@"
 }
 
 # The same, for a program whose release has to rule out every panic.

@@ -3,22 +3,37 @@
 set -eu
 . callers/projects.sh
 
+calls_but_push=$(echo "$calls" | grep -vx collection_push)
+
 for call in $calls; do calling "$call" | release; done
 
 # A program that forbids panics may make any call but `push`. It does have to prove some of the
-# package's claims, so this tries them all together, each by itself and each pair.
-set -- $(echo "$calls" | grep -vx collection_push)
-calling_without_panics "$@" | release
-for call in "$@"; do
+# package's claims, so this tries them all together, each by itself, and each with every earlier one.
+calling_without_panics $calls_but_push | release
+earlier_calls=
+for call in $calls_but_push; do
   calling_without_panics "$call" | release
-  shift
-  for other in "$@"; do calling_without_panics "$call" "$other" | release; done
+  for earlier in $earlier_calls; do calling_without_panics "$earlier" "$call" | release; done
+  earlier_calls="$earlier_calls $call"
 done
 
 # One module may forbid panics while another pushes.
-calling_without_panics $(echo "$calls" | grep -vx collection_push) |
-  sed 's|^import |import search/|; s/^fn main/pub fn run/' >src/strict.stet
-calling collection_push |
-  awk '{ sub(/^import /, "import ./strict\nimport search/"); print }
-    /^fn main/ { print "  strict.run()" }' >src/main.stet
+cat >src/strict.stet <<END
+must not panic
+
+$(module_calling 'pub fn run()' $calls_but_push)
+END
+
+cat >src/main.stet <<'END'
+import ./strict
+import search/tinyfloat
+
+fn main() {
+  strict.run()
+  var collection = tinyfloat.Collection.new(1, :fp4)
+  collection.push(tinyfloat.pack([1.0], :fp4))
+  Console.print("{collection.size}")
+}
+END
+
 must stet release
