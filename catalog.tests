@@ -1,6 +1,7 @@
 import codec
 import random
 import ./core/model
+import ./samples { all_ones, awkward_vector, odd_across_batches, spaced_out }
 
 const max_id = u64.max_value()
 
@@ -84,8 +85,7 @@ fn with_a_past(
 ) -> (Catalog, List<(u64, Vector)>) {
   var rng = random.new(seed)
   dimensions = [0, 1, 32, 70][rng.below(4)]
-  vectors =
-    List.filled_by(12, _ => pack(model.awkward_values(edit rng, dimensions, spread), format))
+  vectors = List.filled_by(12, _ => awkward_vector(edit rng, dimensions, spread, format))
   var catalog = Catalog.new(dimensions, format), entries = List<(u64, Vector)>()
   for _ in 0..changes {
     id = some_ids[rng.below(some_ids.size)]
@@ -166,7 +166,7 @@ test "each search ranks the survivors by dot" (
 ) {
   (catalog, entries) = with_a_past(seed, changes, spread, formats.0)
   var rng = random.new(~seed)
-  query = pack(model.awkward_values(edit rng, catalog.dimensions(), spread), formats.1)
+  query = awkward_vector(edit rng, catalog.dimensions(), spread, formats.1)
   expect pairs(catalog.best(query, count)) == ranked(entries, query).first_items(count)
 
   ids = List.filled_by(rng.below(100), _ => some_ids[rng.below(some_ids.size)])
@@ -181,8 +181,6 @@ test "a search among ids counts a repeat once, and ignores one that isn't held" 
   expect pairs(catalog.best_among(query, ids, 1)) == [(5, 3.0)]
   expect catalog.best_among(query, [9], 10) == [] and catalog.best_among(query, [], 10) == []
 }
-
-fn all_ones() -> Vector { pack(List.filled(96, 1.0), :fp8) }
 
 // Id 33 needs the wide accumulator, and the removals move it to another group.
 fn with_cancelling_terms() -> Catalog {
@@ -326,43 +324,38 @@ fn expect_hits(vectors: [Vector], query: Vector, mean: Vector, expected: [(u64, 
   expect pairs(catalog.best_among(query, catalog.ids(), count, mean)) == expected
 }
 
-// Each term gets a block of its own.
-fn in_blocks(terms: [F64], format: Format = :fp4) -> Vector {
-  pack(terms.flat_map(term => [term] + List.filled(31, 0.0)), format)
-}
-
 test "neither dot product is rounded before they're added" {
   huge = F64(1).ldexp(each(53, 60, 120))
-  (long, short) = (in_blocks([huge, 1.0, 0.0]), in_blocks([0.0, 0.0, -huge]))
+  (long, short) = (spaced_out([huge, 1.0, 0.0]), spaced_out([0.0, 0.0, -huge]))
   expect_hits([long], all_ones(), short, [(1, 1.0)])
   expect_hits([short], all_ones(), long, [(1, 1.0)])
 }
 
 test "the smallest part of a mean can break a tie in rounding" {
   (large, tiny) = (F64(1 << 53), F64(1).ldexp(each(-1, -52, -53, -120)))
-  one = in_blocks([1.0, 0.0, 0.0])
-  expect_hits([one], all_ones(), in_blocks([large, 0.0, 0.0]), [(1, large)])
-  expect_hits([one], all_ones(), in_blocks([large, 0.0, tiny]), [(1, large + 2.0)])
-  expect_hits([one], all_ones(), in_blocks([large, 2.0, 0.0]), [(1, large + 4.0)])
-  expect_hits([one], all_ones(), in_blocks([large, 2.0, -tiny]), [(1, large + 2.0)])
+  one = spaced_out([1.0, 0.0, 0.0])
+  expect_hits([one], all_ones(), spaced_out([large, 0.0, 0.0]), [(1, large)])
+  expect_hits([one], all_ones(), spaced_out([large, 0.0, tiny]), [(1, large + 2.0)])
+  expect_hits([one], all_ones(), spaced_out([large, 2.0, 0.0]), [(1, large + 4.0)])
+  expect_hits([one], all_ones(), spaced_out([large, 2.0, -tiny]), [(1, large + 2.0)])
 }
 
 test "the smallest part of a mean is left when all else cancels" {
   (huge, tiny) = (F64(1 << 60), F64(1).ldexp(-60))
-  (vector, mean) = (in_blocks([-huge, 0.0, 0.0, 0.0]), in_blocks([huge, 1.0, tiny, -1.0]))
-  expect_hits([vector], in_blocks([1.0; 4]), mean, [(1, tiny)])
+  (vector, mean) = (spaced_out([-huge, 0.0, 0.0, 0.0]), spaced_out([huge, 1.0, tiny, -1.0]))
+  expect_hits([vector], spaced_out([1.0; 4]), mean, [(1, tiny)])
 }
 
 test "scores that a mean makes equal go to the lower id" {
   huge = F64(1 << 60)
-  vectors = [1.0, 2.0, 3.0].map(value => in_blocks([value, 0.0, 0.0]))
-  expect_hits(vectors, all_ones(), in_blocks([huge, 0.0, 0.0]), [(1, huge), (2, huge)])
+  vectors = [1.0, 2.0, 3.0].map(value => spaced_out([value, 0.0, 0.0]))
+  expect_hits(vectors, all_ones(), spaced_out([huge, 0.0, 0.0]), [(1, huge), (2, huge)])
 }
 
 test "scores that tie without a mean can differ with one" {
   huge = F64(1 << 60)
-  vectors = [1.0, 2.0].map(value => in_blocks([huge, value, 0.0]))
-  expect_hits(vectors, all_ones(), in_blocks([-huge, 0.0, 0.0]), [(2, 2.0)])
+  vectors = [1.0, 2.0].map(value => spaced_out([huge, value, 0.0]))
+  expect_hits(vectors, all_ones(), spaced_out([-huge, 0.0, 0.0]), [(2, 2.0)])
 }
 
 test "a few odd vectors among ordinary ones have the same scores in any order" {
@@ -375,7 +368,7 @@ test "a few odd vectors among ordinary ones have the same scores in any order" {
       else => [0.5, 0.0, 0.0]
     }
 
-    (u64(i + 1), in_blocks(terms))
+    (u64(i + 1), spaced_out(terms))
   })
 
   var rng = random.new(1)
@@ -386,9 +379,9 @@ test "a few odd vectors among ordinary ones have the same scores in any order" {
       == [(8, large + 2.0), (35, large), (7, 1.0), (1, 0.5), (2, 0.5)]
     expect pairs(catalog.best_among(query, [40, 35, 7, 6], 5))
       == [(35, large), (7, 1.0), (6, 0.5), (40, 0.5)]
-    expect pairs(catalog.best(query, 5, in_blocks([0.0, 2.0, 0.0], :fp8)))
+    expect pairs(catalog.best(query, 5, spaced_out([0.0, 2.0, 0.0], :fp8)))
       == [(8, large + 4.0), (35, large + 2.0), (7, 3.0), (1, 2.5), (2, 2.5)]
-    expect pairs(catalog.best(query, 3, in_blocks([-large, 0.0, 0.0], :fp8)))
+    expect pairs(catalog.best(query, 3, spaced_out([-large, 0.0, 0.0], :fp8)))
       == [(8, 1.0), (35, 1.0), (7, 1.0 - large)]
   }
 }
@@ -406,12 +399,12 @@ test "a mean is added to odd vectors on both sides of a batch's end" {
 // about a double's width apart, and some of the mean's cancel the vector's.
 test "with a mean, totals that tie or cancel are rounded as the model does" (seed: u32) {
   var rng = random.new(seed)
-  query = in_blocks([1.0; 4])
+  query = spaced_out([1.0; 4])
   for _ in 0..10 {
     own = tying_terms(edit rng, rng.below(4), rng.between(1, 2))
     var added = tying_terms(edit rng, 0, 4)
     for i in 0..rng.below(3) { added[i] = -own[i] }
-    (vector, mean) = (in_blocks(own), in_blocks(added))
+    (vector, mean) = (spaced_out(own), spaced_out(added))
     score = model.dot_with_mean(query.decode(), vector.decode(), mean.decode())
     expect_hits([vector], query, mean, [(1, score)])
   }
@@ -420,16 +413,16 @@ test "with a mean, totals that tie or cancel are rounded as the model does" (see
 // Some of these fit in doubles, some don't, and some only until the mean is added.
 test "a vector has its own score, whatever mix is kept beside it" (seed: u32) {
   var rng = random.new(seed)
-  (query, mean) = (in_blocks([1.0; 4]), in_blocks(tying_terms(edit rng, 0, 4)))
+  (query, mean) = (spaced_out([1.0; 4]), spaced_out(tying_terms(edit rng, 0, 4)))
   entries = List.filled_by(35, id => {
-    (u64(id), in_blocks(tying_terms(edit rng, rng.below(4), rng.between(1, 2))))
+    (u64(id), spaced_out(tying_terms(edit rng, rng.below(4), rng.between(1, 2))))
   })
 
   catalog = catalog_of(entries, query.size, :fp4)
   expect pairs(catalog.best(query, entries.size)) == ranked(entries, query)
   for hit in catalog.best(query, entries.size, mean) {
     both = Vector.from_bytes(entries[Int(hit.id)].1.bytes() + mean.bytes(), 2 * query.size, :fp4)
-    expect hit.score.bits() == in_blocks([1.0; 8]).dot(both).bits()
+    expect hit.score.bits() == spaced_out([1.0; 8]).dot(both).bits()
   }
 }
 
@@ -449,8 +442,8 @@ test "with a mean, each search ranks the survivors as the model does" (
 ) {
   (catalog, entries) = with_a_past(seed, changes, spreads.0, formats.0)
   var rng = random.new(~seed)
-  query = pack(model.awkward_values(edit rng, catalog.dimensions(), spreads.0), formats.1)
-  mean = pack(model.awkward_values(edit rng, catalog.dimensions(), spreads.1), formats.2)
+  query = awkward_vector(edit rng, catalog.dimensions(), spreads.0, formats.1)
+  mean = awkward_vector(edit rng, catalog.dimensions(), spreads.1, formats.2)
   expected = entries
     .map(
       ((id, vector)) => (id, model.dot_with_mean(query.decode(), vector.decode(), mean.decode()))
@@ -472,7 +465,7 @@ test "any search with a mean of zeros gives just what it gives with none" (
 ) {
   (catalog, _) = with_a_past(seed, changes, spread, formats.0)
   var rng = random.new(~seed)
-  query = pack(model.awkward_values(edit rng, catalog.dimensions(), spread), formats.1)
+  query = awkward_vector(edit rng, catalog.dimensions(), spread, formats.1)
   zeros = pack(List.filled(catalog.dimensions(), 0.0), formats.2)
   ids = some_ids[..rng.below(some_ids.size)]
   expect bits(catalog.best(query, count, zeros)) == bits(catalog.best(query, count))

@@ -1,14 +1,12 @@
-import random { Rng }
+import random
 import ./core/model
+import ./core/sample_blocks { fp8_bytes, one_unit }
+import ./samples { all_ones, awkward_vector, odd_across_batches, spaced_out }
 
 fn collection_of(vectors: [Vector], dimensions: Size, format: Format) -> Collection {
   var collection = Collection.new(dimensions, format)
   for vector in vectors { collection.push(vector) }
   collection
-}
-
-fn awkward_vector(edit rng: Rng, size: Size, spread: u8, format: Format) -> Vector {
-  pack(model.awkward_values(edit rng, size, spread), format)
 }
 
 test "a collection gives back each vector that was pushed" {
@@ -69,16 +67,10 @@ test "a score of zero has no sign" {
   expect score_among_zeros(query, vector, 0).bits() == 0
 }
 
-// Each block has one unit of fp8, which is worth 2^exponent. `pack` would use a finer scale.
-fn single_units(blocks: [(Int, Int)]) -> Vector {
-  var bytes = List.filled(33 * blocks.size, u8(0))
-  for number, (sign, exponent) in blocks {
-    var codes = [u8(0); block_size]
-    codes[0] = if sign < 0 { 0x81 } else { 0x01 }
-    Block { scale: u8(132 + exponent), codes }.pack(:fp8, edit bytes.chunk(number, 33))
-  }
-
-  Vector.from_bytes(bytes, blocks.size * block_size, :fp8)
+// Each block is one unit, given by its sign and its exponent. `pack` would use a finer scale.
+fn single_units(units: [(Int, Int)]) -> Vector {
+  blocks = units.map(((sign, exponent)) => one_unit(sign, exponent))
+  Vector.from_bytes(fp8_bytes(blocks), blocks.size * block_size, :fp8)
 }
 
 // The claims scale a term just as the code does, so they'd share a mistake at either end.
@@ -136,7 +128,7 @@ test "scores stay in order across batches" {
 }
 
 test "odd vectors on both sides of a batch's end are scored exactly" {
-  hits = collection_of(odd_across_batches(), 96, :fp6).best(pack(List.filled(96, 1.0), :fp8), 5)
+  hits = collection_of(odd_across_batches(), 96, :fp6).best(all_ones(), 5)
   large = F64(1 << 53)
   expect hits.map(hit => (hit.index, hit.score))
     == [(4096, large + 2.0), (4099, large), (4095, 1.0), (0, 0.5), (1, 0.5)]

@@ -1,5 +1,6 @@
 import random
 import ./core/model
+import ./samples { awkward_vector, spaced_out }
 
 test "a wider format keeps more of each value" {
   values = [0.3, -1.3, 5.2]
@@ -70,21 +71,6 @@ expect pack([1.5, -2.0], :fp4).dot(pack([0.40625, 3.0], :fp8)) == -5.390625
 expect pack([], :fp4).dot(pack([], :fp4)) == 0.0
 expect pack([1.0], :fp4).dot(pack([1.0, 2.0], :fp4)) fails WrongSize { expected: 1, found: 2 }
 
-// Gives each value a block to itself.
-fn spaced_out(values: [F64], format: Format = :fp4) -> Vector {
-  pack(values.flat_map(value => [value] + List.filled(31, 0.0)), format)
-}
-
-// Three of these need the wide accumulator: the last of one batch, and two in the next.
-fn odd_across_batches() -> List<Vector> {
-  (large, huge) = (F64(1 << 53), F64(1 << 60))
-  var vectors = List.filled(4100, spaced_out([0.5, 0.0, 0.0], :fp6))
-  vectors[4095] = spaced_out([huge, 1.0, -huge], :fp6)
-  vectors[4096] = spaced_out([large, 1.0, 1.0 / huge], :fp6)
-  vectors[4099] = spaced_out([large, 1.0, -1.0 / huge], :fp6)
-  vectors
-}
-
 // A sum of doubles would give 0 for the first, and 1 for the second.
 test "nothing is rounded before the end" {
   ones = spaced_out([1.0, 1.0, 1.0])
@@ -95,8 +81,8 @@ test "nothing is rounded before the end" {
 
 test "a dot product is the model's" (seed: u32, size: u8, spread: u8, formats: (Format, Format)) {
   var rng = random.new(seed)
-  left = pack(model.awkward_values(edit rng, size, spread), formats.0)
-  right = pack(model.awkward_values(edit rng, size, spread), formats.1)
+  left = awkward_vector(edit rng, size, spread, formats.0)
+  right = awkward_vector(edit rng, size, spread, formats.1)
   expect left.dot(right) == model.dot(left.decode(), right.decode())
 }
 
@@ -111,7 +97,7 @@ test "the bytes of a vector, worked by hand" {
 
 test "a vector is read back from its bytes" (seed: u32, size: u8, spread: u8, format: Format) {
   var rng = random.new(seed)
-  vector = pack(model.awkward_values(edit rng, size, spread), format)
+  vector = awkward_vector(edit rng, size, spread, format)
   expect Vector.from_bytes(vector.bytes(), size, format) == vector
 }
 
