@@ -1,26 +1,72 @@
 import codec
 import random
 import ./core/model
+import ./sample_catalogs {
+  catalog_of, expect_small_answers, expect_terms_cancel, max_id, pairs, ranked, reloaded,
+  small_catalog, small_entries, small_query, some_ids, with_a_past, with_cancelling_terms,
+}
 import ./samples { all_ones, awkward_vector, odd_across_batches, spaced_out }
 
-const max_id = u64.max_value()
+fn small_mean() -> Vector { pack([10.0, -2.0, 4.0], :fp8) }
 
-fn small_entries() -> List<(u64, Vector)> {
-  [
-    (70, pack([0.5, -1.5, 6.0], :fp4)),
-    (max_id, pack([2.0, 1.0, -4.0], :fp4)),
-    (5, pack([2.0, 1.0, -4.0], :fp4)),
-    (0, pack([1.0, 1.0, 0.0], :fp4)),
+// Two documents that share a large first value, with a mean taken from each.
+fn centered(offset: F64, mean: [F64]) -> Catalog {
+  entries = [(u64(1), 0.5), (u64(2), 1.0)].map(((id, value)) => {
+    (id, pack([offset - mean[0], value - mean[1]], :fp4))
+  })
+
+  catalog_of(entries, 2, :fp4)
+}
+
+// Checks both searches of a catalog that has these vectors under the ids from 1.
+fn expect_hits(vectors: [Vector], query: Vector, mean: Vector, expected: [(u64, F64)]) {
+  entries = List.filled_by(vectors.size, i => (u64(i + 1), vectors[i]))
+  catalog = catalog_of(entries, query.size, vectors[0].format)
+  count = expected.size
+  expect pairs(catalog.best(query, count, mean)) == expected
+  expect pairs(catalog.best_among(query, catalog.ids(), count, mean)) == expected
+}
+
+// Four terms, each at one of `levels` heights from the `lowest` up.
+fn tying_terms(edit rng: random.Rng, lowest: Int, levels: Int) -> List<F64> {
+  List.filled_by(4, _ => {
+    F64(rng.between(-3, 3)).ldexp(53 * (lowest + rng.below(levels)) + rng.below(3) - 120)
+  })
+}
+
+fn bits(hits: [CatalogHit]) -> List<(u64, u64)> { hits.map(hit => (hit.id, hit.score.bits())) }
+
+// Another program wrote these, from the layout in README.md.
+fn sample_bytes() -> List<u8> {
+  fields = [
+    "54464354 0100 0400 0300000000000000 0200000000000000",
+    "4600000000000000 7f 010b0700000000000000000000000000",
+    "ffffffffffffffff 7f 04020e00000000000000000000000000",
+    "619ea0ec",
   ]
+
+  codec.from_hex(fields.join("").replace(" ", "")) else panic("not hex")
 }
 
-fn catalog_of(entries: [(u64, Vector)], dimensions: Size, format: Format) -> Catalog {
-  var catalog = Catalog.new(dimensions, format)
-  for (id, vector) in entries { catalog.put(id, vector) }
-  catalog
+fn with_checksum(bytes: [u8]) -> List<u8> { bytes + crc32(0, bytes).le_bytes() }
+
+// The small catalog's bytes with some replaced, and a checksum to match. Its entries start at 24,
+// 49, 74 and 99.
+fn forged(at: Size, replacement: [u8]) -> List<u8> {
+  var bytes = small_catalog().to_bytes()
+  bytes[at..at + replacement.size].copy_from(replacement)
+  with_checksum(bytes[..bytes.size - 4])
 }
 
-fn small_catalog() -> Catalog { catalog_of(small_entries(), 3, :fp4) }
+// The 78 bytes of a catalog that has [1] under the ids 1 and 2, with the bytes at some positions
+// changed and the checksum left alone. Its entries start at 24 and 49.
+fn damaged(changes: [(Int, u8)]) -> List<u8> {
+  one = pack([1.0], :fp4)
+  var bytes = catalog_of([(1, one), (2, one)], 1, :fp4).to_bytes()
+  expect bytes.size == 78
+  for (at, byte) in changes { bytes[at] = byte }
+  bytes
+}
 
 test "a catalog counts its vectors, and lists their ids in rising order" {
   catalog = small_catalog()
@@ -66,45 +112,6 @@ test "a removed vector leaves nothing behind to be scored" {
   }
 }
 
-// Few enough that changes often meet, and spread over the whole range in no order.
-const some_ids: List<u64> = List.filled_by(80, i => u64(i) *% 0x9e37_79b9_7f4a_7c15) + [max_id]
-
-fn reloaded(catalog: Catalog) -> Catalog {
-  bytes = catalog.to_bytes()
-  loaded = Catalog.from_bytes(bytes)
-  expect loaded.to_bytes() == bytes
-  loaded
-}
-
-// Makes the same random changes to a catalog and to a plain list, and returns both.
-fn with_a_past(
-  seed: u32,
-  changes: u8,
-  spread: u8,
-  format: Format,
-) -> (Catalog, List<(u64, Vector)>) {
-  var rng = random.new(seed)
-  dimensions = [0, 1, 32, 70][rng.below(4)]
-  vectors = List.filled_by(12, _ => awkward_vector(edit rng, dimensions, spread, format))
-  var catalog = Catalog.new(dimensions, format), entries = List<(u64, Vector)>()
-  for _ in 0..changes {
-    id = some_ids[rng.below(some_ids.size)]
-    was_held = entries.any(entry => entry.0 == id)
-    entries.retain(entry => entry.0 != id)
-    if rng.chance(0.3) {
-      expect catalog.remove(id) == was_held
-    } else {
-      vector = vectors[rng.below(vectors.size)]
-      expect catalog.put(id, vector) == was_held
-      entries.push((id, vector))
-    }
-
-    if rng.chance(0.01) { catalog = reloaded(catalog) }
-  }
-
-  (catalog, entries)
-}
-
 test "a catalog holds what a plain list would" (
   seed: u32,
   changes: u8,
@@ -117,18 +124,6 @@ test "a catalog holds what a plain list would" (
   for id in some_ids {
     expect catalog.get(id) == entries.first_where(entry => entry.0 == id).map(entry => entry.1)
   }
-}
-
-fn small_query() -> Vector { pack([1.0, 2.0, 0.25], :fp8) }
-
-// Each hit's id and score.
-fn pairs(hits: [CatalogHit]) -> List<(u64, F64)> { hits.map(hit => (hit.id, hit.score)) }
-
-fn expect_small_answers(catalog: Catalog) {
-  query = small_query()
-  expect pairs(catalog.best(query, 10)) == [(0, 3.0), (5, 3.0), (max_id, 3.0), (70, -1.0)]
-  expect pairs(catalog.best(query, 2)) == [(0, 3.0), (5, 3.0)]
-  expect catalog.best(query, 0) == []
 }
 
 test "the highest score comes first, and then the lowest id" {
@@ -150,11 +145,6 @@ test "a query of the wrong size is refused, even with nothing to score" {
   expect catalog.best(query, count) fails WrongSize { expected: 3, found: 2 }
   expect catalog.best_among(query, [], count) fails WrongSize { expected: 3, found: 2 }
   expect catalog.best_among(query, [5], count) fails WrongSize { expected: 3, found: 2 }
-}
-
-// Every entry's id and score, from the best.
-fn ranked(entries: [(u64, Vector)], query: Vector) -> List<(u64, F64)> {
-  entries.map(((id, vector)) => (id, query.dot(vector))).sorted_by(((id, score)) => (-score, id))
 }
 
 test "each search ranks the survivors by dot" (
@@ -182,23 +172,6 @@ test "a search among ids counts a repeat once, and ignores one that isn't held" 
   expect catalog.best_among(query, [9], 10) == [] and catalog.best_among(query, [], 10) == []
 }
 
-// Id 33 needs the wide accumulator, and the removals move it to another group.
-fn with_cancelling_terms() -> Catalog {
-  ones = pack(all_ones().decode(), :fp4)
-  var catalog = catalog_of(List.filled_by(40, i => (u64(i + 1), ones)), 96, :fp4)
-  var values = List.filled(96, 0.0)
-  (values[0], values[32], values[64]) = (F64(1).ldexp(100), 1.0, F64(-1).ldexp(100))
-  catalog.put(33, pack(values, :fp4))
-  for id in 1..=32 { catalog.remove(u64(id)) }
-  for id in 35..=39 { catalog.remove(u64(id)) }
-  catalog
-}
-
-fn expect_terms_cancel(catalog: Catalog) {
-  expect pairs(catalog.best(all_ones(), 10)) == [(34, 96.0), (40, 96.0), (33, 1.0)]
-  expect pairs(catalog.best_among(all_ones(), [33], 10)) == [(33, 1.0)]
-}
-
 test "a vector that was replaced and then moved is scored exactly" {
   expect_terms_cancel(with_cancelling_terms())
 }
@@ -215,8 +188,6 @@ test "a search among ids keeps each score with its id across batches" {
     expect hit.id >= 5 and hit.score == F64(3 * (Int(hit.id % 61) - 30))
   }
 }
-
-fn small_mean() -> Vector { pack([10.0, -2.0, 4.0], :fp8) }
 
 test "a mean is added to every score, for just that search" {
   (catalog, query, mean) = (small_catalog(), small_query(), small_mean())
@@ -268,15 +239,6 @@ test "catalogs with different means give scores that can be compared" {
   expect pairs(second.best(query, 10, pack([16.0, 8.0, 0.0], :fp8))) == [(2, 29.0)]
 }
 
-// Two documents that share a large first value, with a mean taken from each.
-fn centered(offset: F64, mean: [F64]) -> Catalog {
-  entries = [(u64(1), 0.5), (u64(2), 1.0)].map(((id, value)) => {
-    (id, pack([offset - mean[0], value - mean[1]], :fp4))
-  })
-
-  catalog_of(entries, 2, :fp4)
-}
-
 test "what packing loses of a mean stays in the vectors, and can drown their small values" {
   (offset, format) = (each(300.0, 4150.0), each(Format.fp4, Format.fp8))
   mean = pack([offset, 0.0], format)
@@ -313,15 +275,6 @@ test "a mean works with empty vectors, and with an empty catalog" {
   catalog = catalog_of([(8, pack([], :fp4)), (3, pack([], :fp4))], 0, :fp4)
   expect pairs(catalog.best(pack([], :fp8), 10, pack([], :fp8))) == [(3, 0.0), (8, 0.0)]
   expect Catalog.new(3, :fp4).best(small_query(), 10, small_mean()) == []
-}
-
-// Checks both searches of a catalog that has these vectors under the ids from 1.
-fn expect_hits(vectors: [Vector], query: Vector, mean: Vector, expected: [(u64, F64)]) {
-  entries = List.filled_by(vectors.size, i => (u64(i + 1), vectors[i]))
-  catalog = catalog_of(entries, query.size, vectors[0].format)
-  count = expected.size
-  expect pairs(catalog.best(query, count, mean)) == expected
-  expect pairs(catalog.best_among(query, catalog.ids(), count, mean)) == expected
 }
 
 test "neither dot product is rounded before they're added" {
@@ -426,13 +379,6 @@ test "a vector has its own score, whatever mix is kept beside it" (seed: u32) {
   }
 }
 
-// Four terms, each at one of `levels` heights from the `lowest` up.
-fn tying_terms(edit rng: random.Rng, lowest: Int, levels: Int) -> List<F64> {
-  List.filled_by(4, _ => {
-    F64(rng.between(-3, 3)).ldexp(53 * (lowest + rng.below(levels)) + rng.below(3) - 120)
-  })
-}
-
 test "with a mean, each search ranks the survivors as the model does" (
   seed: u32,
   changes: u8,
@@ -471,20 +417,6 @@ test "any search with a mean of zeros gives just what it gives with none" (
   expect bits(catalog.best(query, count, zeros)) == bits(catalog.best(query, count))
   expect bits(catalog.best_among(query, ids, count, zeros))
     == bits(catalog.best_among(query, ids, count))
-}
-
-fn bits(hits: [CatalogHit]) -> List<(u64, u64)> { hits.map(hit => (hit.id, hit.score.bits())) }
-
-// Another program wrote these, from the layout in README.md.
-fn sample_bytes() -> List<u8> {
-  fields = [
-    "54464354 0100 0400 0300000000000000 0200000000000000",
-    "4600000000000000 7f 010b0700000000000000000000000000",
-    "ffffffffffffffff 7f 04020e00000000000000000000000000",
-    "619ea0ec",
-  ]
-
-  codec.from_hex(fields.join("").replace(" ", "")) else panic("not hex")
 }
 
 test "a catalog is saved as its layout says" {
@@ -578,16 +510,6 @@ test "saved bytes with any one changed are refused" {
   }
 }
 
-fn with_checksum(bytes: [u8]) -> List<u8> { bytes + crc32(0, bytes).le_bytes() }
-
-// The small catalog's bytes with some replaced, and a checksum to match. Its entries start at 24,
-// 49, 74 and 99.
-fn forged(at: Size, replacement: [u8]) -> List<u8> {
-  var bytes = small_catalog().to_bytes()
-  bytes[at..at + replacement.size].copy_from(replacement)
-  with_checksum(bytes[..bytes.size - 4])
-}
-
 test "a forged header is refused" {
   expect Catalog.from_bytes(forged(0, "tfct")) fails :not_a_catalog
   expect Catalog.from_bytes(forged(4, [0])) fails :unknown_version(0)
@@ -613,16 +535,6 @@ test "forged entries are refused" {
   expect Catalog.from_bytes(forged(74, [4])) fails :id_out_of_order(4)
   expect Catalog.from_bytes(forged(36, [0x01])) fails :nonzero_padding(0)
   expect Catalog.from_bytes(forged(123, [0x80])) fails :nonzero_padding(max_id)
-}
-
-// The 78 bytes of a catalog that has [1] under the ids 1 and 2, with the bytes at some positions
-// changed and the checksum left alone. Its entries start at 24 and 49.
-fn damaged(changes: [(Int, u8)]) -> List<u8> {
-  one = pack([1.0], :fp4)
-  var bytes = catalog_of([(1, one), (2, one)], 1, :fp4).to_bytes()
-  expect bytes.size == 78
-  for (at, byte) in changes { bytes[at] = byte }
-  bytes
 }
 
 test "a damaged header is refused for its first wrong field, and not for its checksum" {
