@@ -1,6 +1,7 @@
 import random
 import ./core/model
 import ./core/sample_blocks { fp8_bytes, one_unit }
+import ./sample_catalogs { catalog_of }
 import ./samples { all_ones, awkward_vector, odd_across_batches, spaced_out }
 
 fn collection_of(vectors: [Vector], dimensions: Size, format: Format) -> Collection {
@@ -125,6 +126,20 @@ test "scores stay in order across batches" {
   collection = several_batches()
   expected = List.filled_by(collection.size, i => F64(3 * (i % 61 - 30)))
   expect collection.scores(pack([3.0], :fp4)) == expected
+}
+
+// Only a catalog asks for the scores at listed indexes.
+test "a search among ids keeps each score with its id across batches" {
+  cycle = List.filled_by(61, i => pack([F64(i - 30)], :fp8))
+  catalog = catalog_of(List.filled_by(batch_size + 70, i => (u64(i), cycle[i % 61])), 1, :fp8)
+
+  // Leaving out the first few makes the second batch start inside a group.
+  ids = catalog.ids()[5..].reversed()
+  hits = catalog.best_among(pack([3.0], :fp4), ids, catalog.size())
+  expect hits.size == ids.size
+  for hit in hits {
+    expect hit.id >= 5 and hit.score == F64(3 * (Int(hit.id % 61) - 30))
+  }
 }
 
 test "odd vectors on both sides of a batch's end are scored exactly" {
