@@ -159,9 +159,11 @@ spec fn Collection.are_scores(
 ) -> Bool {
   require query.size == @dimensions, selection.is_within(@size)
 
-  scores.size == selection.count(@size) and every i, score in scores {
-    index = if selection is :listed(indexes) { indexes[i] } else { i }
-    @has_score(index, score, query.blocks(), mean_dot)
+  match selection {
+    :all => scores.size == @size
+      and every index, score in scores { @has_score(index, score, query.blocks(), mean_dot) }
+    :listed(indexes) => scores.size == indexes.size
+      and every i, score in scores { @has_score(indexes[i], score, query.blocks(), mean_dot) }
   }
 }
 
