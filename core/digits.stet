@@ -98,7 +98,7 @@ inline fn tail_digit(head: u8, tail: u8) -> u8 {
 // For each lane, the sum of the products of the query's units with one digit of each element.
 // `digits_at(i, lane)` gives the digits of elements i and i + 16.
 //
-// That it does is a condition of the claim, because a `require` would work out every digit twice in
+// `has_digits` is a condition of the claim, because a `require` would work out every digit twice in
 // the hottest loop, and a `proved require` would have to be proved again by each program that
 // searches, which can stop its release.
 inline fn digit_sums(

@@ -8,7 +8,7 @@ calls_but_push=$(echo "$calls" | grep -vx collection_push)
 for call in $calls; do calling "$call" | release; done
 
 # A program that forbids panics may make any call but `push`. It does have to prove some of the
-# package's claims, so this tries them all together, each by itself, and each with every earlier one.
+# package's claims, so this tries them all together, each alone, and each with every earlier one.
 calling_without_panics $calls_but_push | release
 earlier_calls=
 for call in $calls_but_push; do
